@@ -1,0 +1,23 @@
+# Notes
+
+## Open questions about the spec
+- **May the herd walk through a paddock without grazing it?** The spec doesn't say. We take the
+  safer reading: the herd goes through at most one gate a day, and grazes where it arrives.
+- **Does a day's growth count toward that day's feed?** We say that it does. The residual is
+  compared with the cover at the end of the day, after growth and eating, and may be met exactly.
+- **Can growth be negative?** The spec says that cover rises by growth, so a negative rate is
+  refused. Otherwise a paddock that was grazed to its residual could sink below it afterwards.
+- **What "ran out", when several things are short at once?** We look at the whole farm on the first
+  day that the plan doesn't fill. It's grass if no paddock can spare a day's feed, water if all those
+  that can are dry, and access if one has both but no gate joins it to the herd's paddock.
+
+## Rules that must always hold
+1. No paddock is ever grazed below its residual.
+2. The herd has water wherever it stays, every day.
+3. The herd moves only through a gate that joins the two paddocks.
+4. The covers in a plan add up: each day, cover rises by growth and falls by what the herd eats,
+   spread over the paddock's area.
+5. A plan never stops while the herd could safely go on for another day, and a short plan says
+   truly whether grass, water or access ran out.
+6. I'm told that no longer plan exists only if none does.
+7. A mistake or a gap in my farm file is pointed out, and never filled with a guess.
