@@ -1,0 +1,35 @@
+// The farm, as the planner sees it. Days are counted from 0, and a paddock is known by its position
+// in the farm's list.
+import time
+
+// Every figure is exact, so rounding never decides whether a paddock may be grazed. The limit is
+// far beyond any farm, and keeps the weight of a paddock's grass within an i128.
+pub type Figure = Decimal(4)
+pub type Amount = Figure where 0 <= it <= 1_000_000_000
+pub type PositiveAmount = Figure where 0 < it <= 1_000_000_000
+
+// `growth` and `has_water` have an item for each day of the period.
+pub data Paddock {
+  name: Text,
+  area: PositiveAmount,
+  cover: Amount,  // on the evening before the first day
+  residual: Amount,
+  growth: List<Amount>,
+  has_water: List<Bool>,
+}
+
+// The herd can go through a gate in either direction.
+pub data Gate { one: Size, other: Size }
+
+pub data Farm {
+  dates: List<time.Date>,
+  appetite: PositiveAmount,
+  start: Size,  // where the herd is on the evening before the first day
+  paddocks: List<Paddock>,
+  gates: List<Gate>,
+}
+  where start < paddocks.size,
+    every paddock in paddocks {
+      paddock.growth.size == dates.size and paddock.has_water.size == dates.size
+    },
+    every gate in gates { gate.one < paddocks.size and gate.other < paddocks.size }

@@ -1,0 +1,173 @@
+// Reads the farmer's description of a farm. README.md describes the format.
+import time
+import unicode
+import ./farm { Amount, Farm, Figure, Gate, Paddock, PositiveAmount }
+
+// `line` is none if the mistake is that something was left out of the whole file.
+pub data Mistake { line: Int?, message: Text }
+
+// A line that isn't blank, without its comment.
+data Line { number: Int, keyword: Text, words: List<Text> }
+
+// What has been said so far about one paddock.
+data Section {
+  heading: Line,
+  area: PositiveAmount? = none,
+  cover: Amount? = none,
+  residual: Amount? = none,
+  growth: Amount? = none,
+  water: Bool? = none,
+}
+
+// What has been said so far in the whole file. The lines that name paddocks are kept until the end,
+// so that they can come before those paddocks.
+data Draft {
+  dates: List<time.Date>? = none,
+  appetite: PositiveAmount? = none,
+  start: Line? = none,
+  gates: List<Line> = [],
+  sections: List<Section> = [],
+  positions: Map<Text, Size> = Map(),  // of the sections, by `unicode.name_key`
+}
+
+pub fn parse(text: Str) -> Farm {
+  var draft = Draft {}
+  for index, written in text.trim_prefix("\u{feff}").lines() {
+    words: List<Text> = written.cut('#').0.words().map(word => copy word)
+    keyword = words.first() else continue
+    draft.add(Line { number: index + 1, keyword: keyword.lower_ascii(), words: words[1..] })
+  }
+
+  draft.finish()
+}
+
+fn Draft.add(edit self, line: Line) {
+  match line.keyword {
+    "period" => set_once(edit @dates, line.period(), line)
+    "appetite" => set_once(edit @appetite, line.positive_amount(line.rest()), line)
+    "start" => set_once(edit @start, line, line)
+    "gate" => @gates.push(line)
+    "paddock" => @add_paddock(line)
+    else => {
+      edit section = @sections.last() else fail line.mistake(
+        "expected period, appetite, start, gate or paddock, but found \"{line.keyword}\""
+      )
+      section.add(line)
+    }
+  }
+}
+
+fn Draft.add_paddock(edit self, line: Line) {
+  name = line.rest()
+  if name.is_empty() or name.chars.any(c => c == ',' or c.is_unsafe_to_print()) {
+    fail line.mistake("a paddock needs a name, with no commas or control characters")
+  }
+
+  key = unicode.name_key(name)
+  if @positions.has(key) {
+    fail line.mistake("there's already a paddock named \"{name}\"")
+  }
+
+  @positions[key] = @sections.size
+  @sections.push(Section { heading: line })
+}
+
+fn Section.add(edit self, line: Line) {
+  match line.keyword {
+    "area" => set_once(edit @area, line.positive_amount(line.rest()), line)
+    "cover" => set_once(edit @cover, line.amount(line.rest()), line)
+    "residual" => set_once(edit @residual, line.amount(line.rest()), line)
+    "growth" => set_once(edit @growth, line.amount(line.rest()), line)
+    "water" => set_once(edit @water, line.yes_or_no(line.rest()), line)
+    else => fail line.mistake(
+      "expected area, cover, residual, growth or water, but found \"{line.keyword}\""
+    )
+  }
+}
+
+fn set_once<T>(edit slot: T?, take value: T, line: Line) {
+  if slot is not none { fail line.mistake("{line.keyword} is given twice") }
+  slot = value
+}
+
+fn Draft.finish(self) -> Farm {
+  dates = @dates else fail missing("period")
+  appetite = @appetite else fail missing("appetite")
+  start = @start else fail missing("start")
+  Farm {
+    dates,
+    appetite,
+    start: @position(start.rest(), start),
+    paddocks: @sections.map(section => section.paddock(dates)),
+    gates: @gates.map(line => @gate(line)),
+  }
+}
+
+fn missing(keyword: Str) -> Mistake {
+  Mistake { line: none, message: "the file has no {keyword} line" }
+}
+
+fn Draft.position(self, name: Str, line: Line) -> Size {
+  @positions.get(unicode.name_key(name))
+    else fail line.mistake("there's no paddock named \"{name.trim()}\"")
+}
+
+fn Draft.gate(self, line: Line) -> Gate {
+  names = line.rest()
+  [one, other] = names.split(',').list()
+    else fail line.mistake("a gate needs two paddocks with a comma between them")
+  gate = Gate { one: @position(one, line), other: @position(other, line) }
+  if gate.one == gate.other {
+    fail line.mistake("a gate has to join two different paddocks")
+  }
+
+  gate
+}
+
+fn Section.paddock(self, dates: [time.Date]) -> Paddock {
+  Paddock {
+    name: @heading.rest(),
+    area: @area else fail @lacks("area"),
+    cover: @cover else fail @lacks("cover"),
+    residual: @residual else fail @lacks("residual"),
+    growth: List.filled(dates.size, @growth else fail @lacks("growth")),
+    has_water: List.filled(dates.size, @water else fail @lacks("water")),
+  }
+}
+
+fn Section.lacks(self, what: Str) -> Mistake {
+  @heading.mistake("paddock \"{@heading.rest()}\" has no line for {what}")
+}
+
+fn Line.mistake(self, message: Str) -> Mistake { Mistake { line: @number, message } }
+
+fn Line.rest(self) -> Text { @words.join(" ") }
+
+fn Line.period(self) -> List<time.Date> {
+  [first, "to", last] = @words else fail @mistake("expected \"period FIRST-DATE to LAST-DATE\"")
+  if @date(last) < @date(first) { fail @mistake("the period ends before it begins") }
+  @date(first).through(@date(last))
+}
+
+fn Line.date(self, text: Str) -> time.Date {
+  time.Date.parse(text) else fail @mistake("\"{text}\" isn't a date such as 2027-03-01")
+}
+
+fn Line.amount(self, text: Str) -> Amount {
+  figure = Figure.read(text) else fail @mistake(
+    "{@keyword} needs a plain number with at most 4 decimal places, but found \"{text}\""
+  )
+  Amount.of(figure) else fail @mistake("{@keyword} has to be from 0 to 1,000,000,000")
+}
+
+fn Line.positive_amount(self, text: Str) -> PositiveAmount {
+  PositiveAmount.of(@amount(text)) else fail @mistake("{@keyword} has to be more than 0")
+}
+
+fn Line.yes_or_no(self, text: Str) -> Bool {
+  match text.lower_ascii() {
+    "yes" => true
+    "no" => false
+    else => fail @mistake("{@keyword} needs yes or no, but found \"{text}\"")
+  }
+}

@@ -1,0 +1,98 @@
+const sample = """
+  period 2027-02-27 to 2027-03-01
+  appetite 450.5
+  start home
+  gate River Flat, Home
+
+  paddock Home  # by the shed
+    area 2.5
+    cover 2800
+    residual 1500
+    growth 40
+    water yes
+  paddock River Flat
+    area 4
+    cover 0
+    residual 1600
+    growth 0
+    water no
+  """
+
+// Returns the complaint about the sample, once a piece of it has been replaced.
+fn complaint(piece: Str, replacement: Str) -> Text {
+  _ = parse(sample.replace(piece, replacement)) catch e {
+    return if e.line is some(line) { "{line}: {e.message}" } else { e.message }
+  }
+
+  "accepted"
+}
+
+test "reads every part of a farm" {
+  farm = parse(sample)
+  expect farm.dates.map(date => "{date}") == ["2027-02-27", "2027-02-28", "2027-03-01"]
+  expect farm.appetite == 450.5 and farm.start == 0
+  expect farm.gates == [Gate { one: 1, other: 0 }]
+  expect farm.paddocks[0] == Paddock {
+    name: "Home",
+    area: 2.5,
+    cover: 2800,
+    residual: 1500,
+    growth: [40, 40, 40],
+    has_water: [true, true, true],
+  }
+
+  expect farm.paddocks[1].name == "River Flat" and not farm.paddocks[1].has_water.has(true)
+}
+
+test "a byte-order mark, CR LF, tabs and capitals make no difference" {
+  untidy = sample.replace("\n", "\r\n").replace(" ", "\t ").replace("water", "Water")
+  expect parse("\u{feff}{untidy}") == parse(sample)
+}
+
+test "nothing that's left out is guessed" {
+  for keyword in ["period", "appetite", "start"] {
+    expect complaint(keyword, "#") == "the file has no {keyword} line"
+  }
+
+  for keyword in ["area", "cover", "residual", "growth", "water"] {
+    expect complaint(keyword, "#") == "6: paddock \"Home\" has no line for {keyword}"
+  }
+}
+
+test "bad figures and dates are refused" {
+  expect complaint("area 4", "area 0") == "13: area has to be more than 0"
+  expect complaint("450.5", "0") == "2: appetite has to be more than 0"
+  expect complaint("growth 40", "growth -1") == "10: growth has to be from 0 to 1,000,000,000"
+  expect complaint("2800", "1000000001") == "8: cover has to be from 0 to 1,000,000,000"
+  for text in ["2,800", "2800 kg", "0.00001", "", "NaN"] {
+    expect complaint("2800", text)
+      == "8: cover needs a plain number with at most 4 decimal places, but found \"{text}\""
+  }
+
+  expect complaint("yes", "maybe") == "11: water needs yes or no, but found \"maybe\""
+  expect complaint("02-27", "02-29") == "1: \"2027-02-29\" isn't a date such as 2027-03-01"
+  expect complaint("02-27", "03-02") == "1: the period ends before it begins"
+  expect complaint(" to ", " ") == "1: expected \"period FIRST-DATE to LAST-DATE\""
+}
+
+test "bad names and gates are refused" {
+  expect complaint("start home", "start Hill") == "3: there's no paddock named \"Hill\""
+  expect complaint(", Home", ", Hill") == "4: there's no paddock named \"Hill\""
+  expect complaint(", Home", " Home") == "4: a gate needs two paddocks with a comma between them"
+  expect complaint(", Home", ", river flat") == "4: a gate has to join two different paddocks"
+  expect complaint("paddock River Flat", "paddock HOME")
+    == "12: there's already a paddock named \"HOME\""
+  for name in ["", "A, B", "A\u{1b}[2J"] {
+    expect complaint("paddock Home", "paddock {name}")
+      == "6: a paddock needs a name, with no commas or control characters"
+  }
+}
+
+test "repeated, unknown and misplaced lines are refused" {
+  expect complaint("cover 0", "area 4") == "14: area is given twice"
+  expect complaint("start home", "appetite 1") == "3: appetite is given twice"
+  expect complaint("cover 0", "cuver 0")
+    == "14: expected area, cover, residual, growth or water, but found \"cuver\""
+  expect complaint("start home", "area 4")
+    == "3: expected period, appetite, start, gate or paddock, but found \"area\""
+}
