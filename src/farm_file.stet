@@ -9,14 +9,18 @@ pub data Mistake { line: Int?, message: Text }
 // A line that isn't blank, without its comment.
 data Line { number: Int, keyword: Text, words: List<Text> }
 
+// A value that changes by date. Each change holds until the next, whatever order they're written
+// in.
+data Schedule<T> { initial: T? = none, changes: Map<time.Date, T> = Map() }
+
 // What has been said so far about one paddock.
 data Section {
   heading: Line,
   area: PositiveAmount? = none,
   cover: Amount? = none,
   residual: Amount? = none,
-  growth: Amount? = none,
-  water: Bool? = none,
+  growth: Schedule<Amount> = Schedule {},
+  water: Schedule<Bool> = Schedule {},
 }
 
 // What has been said so far in the whole file. The lines that name paddocks are kept until the end,
@@ -77,8 +81,8 @@ fn Section.add(edit self, line: Line) {
     "area" => set_once(edit @area, line.positive_amount(line.rest()), line)
     "cover" => set_once(edit @cover, line.amount(line.rest()), line)
     "residual" => set_once(edit @residual, line.amount(line.rest()), line)
-    "growth" => set_once(edit @growth, line.amount(line.rest()), line)
-    "water" => set_once(edit @water, line.yes_or_no(line.rest()), line)
+    "growth" => @growth.add(line.amount(line.undated()), line)
+    "water" => @water.add(line.yes_or_no(line.undated()), line)
     else => fail line.mistake(
       "expected area, cover, residual, growth or water, but found \"{line.keyword}\""
     )
@@ -88,6 +92,29 @@ fn Section.add(edit self, line: Line) {
 fn set_once<T>(edit slot: T?, take value: T, line: Line) {
   if slot is not none { fail line.mistake("{line.keyword} is given twice") }
   slot = value
+}
+
+fn Schedule.add<T>(edit self, take value: T, line: Line) {
+  [_, "from", written] = line.words else return set_once(edit @initial, value, line)
+  date = line.date(written)
+  if @changes.has(date) {
+    fail line.mistake("{line.keyword} is given twice for {date}")
+  }
+
+  @changes[date] = value
+}
+
+// Returns the value on each of these consecutive dates, or none if the first date has no value.
+fn Schedule.daily<T: Copy>(self, dates: [time.Date]) -> List<T>? {
+  latest_earlier = @changes.keys().filter(date => date < dates[0]).max()
+  var current: T? = if latest_earlier is some(date) { @changes.get(date) } else { @initial }
+  var values = List<T>()
+  for date in dates {
+    if @changes.get(date) is some(value) { current = value }
+    values.push(try current)
+  }
+
+  values
 }
 
 fn Draft.finish(self) -> Farm {
@@ -130,8 +157,8 @@ fn Section.paddock(self, dates: [time.Date]) -> Paddock {
     area: @area else fail @lacks("area"),
     cover: @cover else fail @lacks("cover"),
     residual: @residual else fail @lacks("residual"),
-    growth: List.filled(dates.size, @growth else fail @lacks("growth")),
-    has_water: List.filled(dates.size, @water else fail @lacks("water")),
+    growth: @growth.daily(dates) else fail @lacks("growth on {dates[0]}"),
+    has_water: @water.daily(dates) else fail @lacks("water on {dates[0]}"),
   }
 }
 
@@ -142,6 +169,15 @@ fn Section.lacks(self, what: Str) -> Mistake {
 fn Line.mistake(self, message: Str) -> Mistake { Mistake { line: @number, message } }
 
 fn Line.rest(self) -> Text { @words.join(" ") }
+
+// Returns the value in a line that may end with a date.
+fn Line.undated(self) -> Text {
+  if @words is not ([_] | [_, "from", _]) {
+    fail @mistake("expected \"{@keyword} VALUE\" or \"{@keyword} VALUE from DATE\"")
+  }
+
+  @words[0]
+}
 
 fn Line.period(self) -> List<time.Date> {
   [first, "to", last] = @words else fail @mistake("expected \"period FIRST-DATE to LAST-DATE\"")

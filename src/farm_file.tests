@@ -54,9 +54,16 @@ test "nothing that's left out is guessed" {
     expect complaint(keyword, "#") == "the file has no {keyword} line"
   }
 
-  for keyword in ["area", "cover", "residual", "growth", "water"] {
+  for keyword in ["area", "cover", "residual"] {
     expect complaint(keyword, "#") == "6: paddock \"Home\" has no line for {keyword}"
   }
+
+  for keyword in ["growth", "water"] {
+    expect complaint(keyword, "#") == "6: paddock \"Home\" has no line for {keyword} on 2027-02-27"
+  }
+
+  expect complaint("water yes", "water yes from 2027-02-28")
+    == "6: paddock \"Home\" has no line for water on 2027-02-27"
 }
 
 test "bad figures and dates are refused" {
@@ -95,4 +102,33 @@ test "repeated, unknown and misplaced lines are refused" {
     == "14: expected area, cover, residual, growth or water, but found \"cuver\""
   expect complaint("start home", "area 4")
     == "3: expected period, appetite, start, gate or paddock, but found \"area\""
+}
+
+fn growth_given(lines: [Str]) -> List<Amount> {
+  parse(sample.replace("growth 40", lines.join("\n"))).paddocks[0].growth
+}
+
+test "a dated line holds from its date until the next, in any order" {
+  expect growth_given(["growth 1", "growth 2 from 2027-02-28"]) == [1, 2, 2]
+  expect growth_given(["growth 3 from 2027-03-01", "growth 2 from 2027-02-28", "growth 1"])
+    == [1, 2, 3]
+  expect growth_given(["growth 1", "growth 2 from 2027-02-27"]) == [2, 2, 2]
+  outage = "water yes from 2027-03-01\nwater no from 2027-02-28\nwater yes"
+  expect parse(sample.replace("water yes", outage)).paddocks[0].has_water == [true, false, true]
+}
+
+test "dates may lie outside the period" {
+  expect growth_given(["growth 2 from 2027-01-01", "growth 1 from 1999-01-01", "growth 7"])
+    == [2, 2, 2]
+  expect growth_given(["growth 1", "growth 2 from 9999-12-31"]) == [1, 1, 1]
+}
+
+test "a dated line that's unclear is refused" {
+  expect complaint("water yes", "water yes from 2027-01-01\nwater no from 2027-01-01")
+    == "12: water is given twice for 2027-01-01"
+  expect complaint("water yes", "water yes\nwater no") == "12: water is given twice"
+  expect complaint("water yes", "water yes from March")
+    == "11: \"March\" isn't a date such as 2027-03-01"
+  expect complaint("water yes", "water no until 2027-03-01")
+    == "11: expected \"water VALUE\" or \"water VALUE from DATE\""
 }
