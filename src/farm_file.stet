@@ -13,15 +13,16 @@ data Line { number: Int, keyword: Text, words: List<Text> }
 // in.
 data Schedule<T> { initial: T? = none, changes: Map<time.Date, T> = Map() }
 
-// What has been said so far about one paddock.
-data Section {
-  heading: Line,
+// What has been said so far about one paddock, or about every paddock.
+data Facts {
   area: PositiveAmount? = none,
   cover: Amount? = none,
   residual: Amount? = none,
   growth: Schedule<Amount> = Schedule {},
   water: Schedule<Bool> = Schedule {},
 }
+
+data Section { heading: Line, facts: Facts = Facts {} }
 
 // What has been said so far in the whole file. The lines that name paddocks are kept until the end,
 // so that they can come before those paddocks.
@@ -30,6 +31,8 @@ data Draft {
   appetite: PositiveAmount? = none,
   start: Line? = none,
   gates: List<Line> = [],
+  defaults: Facts = Facts {},
+  is_in_defaults: Bool = false,  // whether the latest heading is "every paddock"
   sections: List<Section> = [],
   positions: Map<Text, Size> = Map(),  // of the sections, by `unicode.name_key`
 }
@@ -52,11 +55,13 @@ fn Draft.add(edit self, line: Line) {
     "start" => set_once(edit @start, line, line)
     "gate" => @gates.push(line)
     "paddock" => @add_paddock(line)
+    "every" if line.rest().lower_ascii() == "paddock" => @is_in_defaults = true
+    _ if @is_in_defaults => @defaults.add(line)
     else => {
       edit section = @sections.last() else fail line.mistake(
         "expected period, appetite, start, gate or paddock, but found \"{line.keyword}\""
       )
-      section.add(line)
+      section.facts.add(line)
     }
   }
 }
@@ -74,9 +79,10 @@ fn Draft.add_paddock(edit self, line: Line) {
 
   @positions[key] = @sections.size
   @sections.push(Section { heading: line })
+  @is_in_defaults = false
 }
 
-fn Section.add(edit self, line: Line) {
+fn Facts.add(edit self, line: Line) {
   match line.keyword {
     "area" => set_once(edit @area, line.positive_amount(line.rest()), line)
     "cover" => set_once(edit @cover, line.amount(line.rest()), line)
@@ -104,6 +110,8 @@ fn Schedule.add<T>(edit self, take value: T, line: Line) {
   @changes[date] = value
 }
 
+fn Schedule.is_empty<T>(self) -> Bool { @initial is none and @changes.is_empty() }
+
 // Returns the value on each of these consecutive dates, or none if the first date has no value.
 fn Schedule.daily<T: Copy>(self, dates: [time.Date]) -> List<T>? {
   latest_earlier = @changes.keys().filter(date => date < dates[0]).max()
@@ -125,7 +133,7 @@ fn Draft.finish(self) -> Farm {
     dates,
     appetite,
     start: @position(start.rest(), start),
-    paddocks: @sections.map(section => section.paddock(dates)),
+    paddocks: @sections.map(section => section.paddock(@defaults, dates)),
     gates: @gates.map(line => @gate(line)),
   }
 }
@@ -151,14 +159,18 @@ fn Draft.gate(self, line: Line) -> Gate {
   gate
 }
 
-fn Section.paddock(self, dates: [time.Date]) -> Paddock {
+// A paddock's own schedule replaces the default one whole. If they were merged, a default such as
+// "water yes from June" would turn on the water in a paddock that has none.
+fn Section.paddock(self, defaults: Facts, dates: [time.Date]) -> Paddock {
+  growth = if @facts.growth.is_empty() { defaults.growth } else { @facts.growth }
+  water = if @facts.water.is_empty() { defaults.water } else { @facts.water }
   Paddock {
     name: @heading.rest(),
-    area: @area else fail @lacks("area"),
-    cover: @cover else fail @lacks("cover"),
-    residual: @residual else fail @lacks("residual"),
-    growth: @growth.daily(dates) else fail @lacks("growth on {dates[0]}"),
-    has_water: @water.daily(dates) else fail @lacks("water on {dates[0]}"),
+    area: @facts.area else defaults.area else fail @lacks("area"),
+    cover: @facts.cover else defaults.cover else fail @lacks("cover"),
+    residual: @facts.residual else defaults.residual else fail @lacks("residual"),
+    growth: growth.daily(dates) else fail @lacks("growth on {dates[0]}"),
+    has_water: water.daily(dates) else fail @lacks("water on {dates[0]}"),
   }
 }
 

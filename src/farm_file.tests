@@ -132,3 +132,34 @@ test "a dated line that's unclear is refused" {
   expect complaint("water yes", "water no until 2027-03-01")
     == "11: expected \"water VALUE\" or \"water VALUE from DATE\""
 }
+
+const defaults = """
+  every paddock
+    area 1
+    cover 2
+    residual 3
+    growth 4
+    growth 5 from 2027-02-28
+    water no
+    water yes from 2027-03-01
+  """
+
+test "every paddock fills in only what a paddock leaves out, wherever it's written" {
+  hill = Paddock {
+    name: "Hill",
+    area: 1,
+    cover: 9,
+    residual: 3,
+    growth: [4, 5, 5],
+    has_water: [false, false, true],
+  }
+
+  with_hill = "{sample}\npaddock Hill\ncover 9"
+  expect parse("{defaults}\n{with_hill}").paddocks == parse(sample).paddocks + [hill]
+  expect parse("{with_hill}\n{defaults}").paddocks == parse(sample).paddocks + [hill]
+}
+
+test "a paddock's own dates aren't patched with the defaults" {
+  expect complaint("water no", "water no from 2027-03-01\n{defaults}")
+    == "12: paddock \"River Flat\" has no line for water on 2027-02-27"
+}
