@@ -21,6 +21,10 @@ pub data Paddock {
 // The herd can go through a gate in either direction.
 pub data Gate { one: Size, other: Size }
 
+pub fn Gate.joins(self, a: Size, b: Size) -> Bool {
+  (@one == a and @other == b) or (@one == b and @other == a)
+}
+
 pub data Farm {
   dates: List<time.Date>,
   appetite: PositiveAmount,

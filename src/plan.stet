@@ -1,0 +1,127 @@
+// The grazing rules. A Plan can only be built here, a day at a time, and can never break them.
+import ./farm { Farm, Figure, Paddock }
+
+// A weight of grass, in the units of a cover times the units of an area. Keeping weights and not
+// covers means that a feed is never divided by an area, so nothing is rounded.
+pub type Weight = i128
+
+const units_in_one = 10_000  // of a Figure
+
+pub data Stay { paddock: Size, grass_left: Weight }
+
+pub type Plan {
+  pub readonly farm: Farm,
+  pub readonly stays: List<Stay>,    // one for each day that's planned
+  pub readonly grass: List<Weight>,  // in each paddock, after the last of those days
+}
+  claim @stays.size <= @farm.dates.size and @grass.size == @farm.paddocks.size
+  claim every stay in @stays { stay.paddock < @farm.paddocks.size }
+
+  // The weights add up.
+  claim every at, weight in @grass { weight == standing(@farm, @stays, at, @stays.size) }
+  claim every day, stay in @stays {
+    stay.grass_left == standing(@farm, @stays, stay.paddock, day + 1)
+  }
+
+  // No paddock is grazed below its residual.
+  claim every stay in @stays {
+    stay.grass_left
+      >= @farm.paddocks[stay.paddock].residual.units * @farm.paddocks[stay.paddock].area.units
+  }
+
+  // Nor does any end up short in some other way, unless it began so and is no worse off.
+  claim every at, paddock in @farm.paddocks {
+    @grass[at] >= paddock.residual.units * paddock.area.units
+      or @grass[at] >= paddock.cover.units * paddock.area.units
+  }
+
+  // The herd has water every day.
+  claim every day, stay in @stays { @farm.paddocks[stay.paddock].has_water[day] }
+
+  // The herd moves only through gates.
+  claim every day, stay in @stays {
+    is_one_move(@farm, if day == 0 { @farm.start } else { @stays[day - 1].paddock }, stay.paddock)
+  }
+
+// The weight of grass in a paddock after this many days: what it began with, plus what has grown,
+// less what the herd has eaten there.
+spec fn standing(farm: Farm, stays: [Stay], at: Int, days: Int) -> Int {
+  paddock = farm.paddocks[at]
+  cover = paddock.cover.units + paddock.growth[..days].sum(growth => growth.units)
+  feeds = stays[..days].count(stay => stay.paddock == at)
+  cover * paddock.area.units - feeds * farm.appetite.units * 10_000
+}
+
+spec fn is_one_move(farm: Farm, from: Int, to: Int) -> Bool {
+  from == to or any gate in farm.gates {
+    (gate.one == from and gate.other == to) or (gate.one == to and gate.other == from)
+  }
+}
+
+// Returns the weight of grass that this cover comes to, over the whole paddock.
+pub fn weigh(cover: Figure, paddock: Paddock) -> Weight { Weight(cover.units) * paddock.area.units }
+
+// Returns the weight that the herd eats in a day.
+pub fn one_feed(farm: Farm) -> Weight { Weight(farm.appetite.units) * units_in_one }
+
+pub fn Plan.new(take farm: Farm) -> Plan {
+  claim result.farm == old farm and result.stays.is_empty()
+
+  grass = farm.paddocks.map(paddock => weigh(paddock.cover, paddock))
+  Plan { farm, stays: [], grass }
+}
+
+pub fn Plan.is_complete(self) -> Bool { @stays.size == @farm.dates.size }
+
+// Returns the paddock that the herd is in when the plan ends.
+pub fn Plan.herd(self) -> Size { @stays.last()?.paddock else @farm.start }
+
+// What a paddock offers the herd on the first day that isn't planned.
+pub data Prospect { has_grass: Bool, has_water: Bool, has_access: Bool }
+
+pub fn Prospect.is_safe(self) -> Bool { @has_grass and @has_water and @has_access }
+
+pub fn Plan.prospect(self, at: Size) -> Prospect {
+  require not @is_complete(), at < @farm.paddocks.size
+  claim result.has_grass
+    == (standing(@farm, @stays, at, @stays.size)
+        + @farm.paddocks[at].growth[@stays.size].units * @farm.paddocks[at].area.units
+        - @farm.appetite.units * 10_000
+      >= @farm.paddocks[at].residual.units * @farm.paddocks[at].area.units)
+  claim result.has_water == @farm.paddocks[at].has_water[@stays.size]
+  claim result.has_access == is_one_move(@farm, @herd(), at)
+
+  paddock = @farm.paddocks[at]
+  day = @stays.size
+  herd = @herd()
+  grown = @grass[at] + weigh(paddock.growth[day], paddock)
+  Prospect {
+    has_grass: grown - one_feed(@farm) >= weigh(paddock.residual, paddock),
+    has_water: paddock.has_water[day],
+    has_access: at == herd or @farm.gates.any(gate => gate.joins(herd, at)),
+  }
+}
+
+// Plans one more day, in this paddock. Returns false, and changes nothing, if that isn't safe.
+pub fn Plan.graze(edit self, at: Size) -> Bool {
+  require not @is_complete(), at < @farm.paddocks.size
+  claim result == (old self).prospect(at).is_safe()
+  claim @farm == old @farm
+  claim if result {
+    @stays.size == (old @stays).size + 1 and @herd() == at
+  } else {
+    self == old self
+  }
+
+  if not @prospect(at).is_safe() { return false }
+
+  day = @stays.size
+  var grass = List.filled_by(@grass.size, each => {
+    @grass[each] + weigh(@farm.paddocks[each].growth[day], @farm.paddocks[each])
+  })
+
+  grass[at] -= one_feed(@farm)
+  @stays.push(Stay { paddock: at, grass_left: grass[at] })
+  @grass = grass
+  true
+}

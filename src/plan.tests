@@ -1,0 +1,71 @@
+import ./farm_file
+
+// A day's feed takes 100 off A's cover, and a third of that off B's.
+const sample = """
+  period 2027-03-01 to 2027-03-05
+  appetite 100
+  start A
+  gate B, A
+  gate B, C
+  every paddock
+    area 1
+    cover 1190
+    residual 1000
+    growth 0
+    water yes
+  paddock A
+    growth 5
+  paddock B
+    area 3
+    cover 1100
+  paddock C
+    water yes
+    water no from 2027-03-02
+    water yes from 2027-03-03
+  """
+
+// Returns how many days of the route are accepted.
+fn safe_days(text: Str, route: [Size]) -> Int {
+  var plan = Plan(farm_file.parse(text))
+  for at in route {
+    if not plan.graze(at) { break }
+  }
+
+  plan.stays.size
+}
+
+test "a paddock may be grazed exactly to its residual, counting that day's growth" {
+  expect safe_days(sample, [0, 0, 0]) == 2
+  expect safe_days(sample.replace("1190", "1189.9999"), [0, 0, 0]) == 1
+}
+
+test "a feed that doesn't divide by the area isn't rounded" {
+  expect safe_days(sample, [1, 1, 1, 1]) == 3
+  expect safe_days(sample.replace("1100", "1099.9999"), [1, 1, 1, 1]) == 2
+}
+
+test "a paddock that starts below its residual rests until it can spare a feed" {
+  bare = sample.replace("growth 5", "cover 950\ngrowth 50")
+  expect safe_days(bare, [1, 0]) == 1
+  expect safe_days(bare, [1, 1, 0]) == 3
+}
+
+test "the herd goes through one gate a day, either way" {
+  expect safe_days(sample, [2]) == 0
+  expect safe_days(sample, [1, 0, 1, 2, 1]) == 5
+  expect safe_days(sample, [1, 1, 2, 0]) == 3
+}
+
+test "the herd never stays in a paddock on a day when it's dry" {
+  expect safe_days(sample, [1, 2]) == 1
+  expect safe_days(sample.replace("start A", "start C"), [2]) == 1
+}
+
+test "the largest figures don't overflow" {
+  var huge = sample.replace("appetite 100", "appetite 1000000000")
+  for line in ["area 1", "cover 1190", "growth 5"] {
+    huge = huge.replace(line, "{line.cut(' ').0} 1000000000")
+  }
+
+  expect safe_days(huge, [0, 0, 0, 0, 0]) == 5
+}
