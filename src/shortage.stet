@@ -1,0 +1,25 @@
+// Says why a plan stops early.
+import ./plan { Plan, Prospect }
+
+pub type Shortage = grass | water | access
+
+// Returns what has run out on the first day that isn't planned, or none if the herd could go on.
+pub fn find(plan: Plan) -> Shortage? {
+  require not plan.is_complete()
+  claim (result is none) == any at in 0..plan.farm.paddocks.size { plan.prospect(at).is_safe() }
+  claim (result is some(:grass))
+    == every at in 0..plan.farm.paddocks.size { not plan.prospect(at).has_grass }
+  claim (result is some(:grass | :water)) == every at in 0..plan.farm.paddocks.size {
+    not (plan.prospect(at).has_grass and plan.prospect(at).has_water)
+  }
+
+  var shortage = Shortage.grass
+  for at in 0..plan.farm.paddocks.size {
+    prospect = plan.prospect(at)
+    if prospect.is_safe() { return none }
+    if prospect.has_grass and prospect.has_water { shortage = :access }
+    if prospect.has_grass and shortage is :grass { shortage = :water }
+  }
+
+  shortage
+}
