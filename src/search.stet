@@ -1,0 +1,46 @@
+// Looks for the longest safe plan. The problem is NP-hard, since with no growth it can ask for a
+// path that visits every paddock once, so the search has a limit on its work.
+import ./farm { Farm }
+import ./pasture { Pasture }
+import ./plan { Plan }
+import ./shortage { Shortage }
+import ./sweep
+
+const first_width = 8
+
+// `is_longest` is false if the search gave up before it could rule out a longer plan.
+pub type Ending = complete | short(shortage: Shortage, is_longest: Bool)
+
+pub data Outcome { plan: Plan, ending: Ending }
+
+// The first sweep always runs to its end, whatever `max_work` is.
+pub fn find_plan(farm: Farm, max_work: Int) -> Outcome {
+  claim result.plan.farm == farm
+  claim (result.ending is :complete) == (result.plan.stays.size == farm.dates.size)
+  claim if result.ending is :short(reason, _) { shortage.find(result.plan) == reason }
+
+  (route, is_longest) = longest_route(Pasture(farm), max_work)
+  var plan = Plan(farm)
+  for at in route {
+    if not plan.graze(at) { panic("the search proposes only safe days") }
+  }
+
+  if plan.is_complete() { return Outcome { plan, ending: :complete } }
+
+  reason = shortage.find(plan) else panic("a sweep goes on for as long as it can")
+  Outcome { plan, ending: :short(reason, is_longest) }
+}
+
+// Returns the route, and whether it's certain that none is longer.
+fn longest_route(pasture: Pasture, max_work: Int) -> (List<Size>, Bool) {
+  var best = List<Size>(), width = first_width, work = 0
+  loop {
+    found = sweep.run(pasture, width)
+    if found.route.size > best.size { best = found.route }
+    if found.is_exhaustive or best.size == pasture.days() { return (best, true) }
+
+    work += found.work
+    if work >= max_work { return (best, false) }
+    width *= 2
+  }
+}

@@ -1,0 +1,67 @@
+import ./farm_file
+import ./model { small_farm }
+
+const plenty = 1_000_000_000
+
+fn Outcome.route(self) -> List<Size> { @plan.stays.map(stay => stay.paddock) }
+
+fn Outcome.names(self) -> Text { @route().map(at => @plan.farm.paddocks[at].name).join("") }
+
+// A paddock's cover is the number of feeds that it holds.
+fn farm_of(days: Int, lines: [Str]) -> Farm {
+  farm_file.parse("""
+    period 2027-03-01 to 2027-03-{days.zero_pad(2)}
+    appetite 1
+    start A
+    every paddock
+      area 1
+      residual 0
+      growth 0
+      water yes
+    {lines.join("\n").replace(";", "\n")}
+    """)
+}
+
+test "the plan is as long as the longest that trying every route can find" {
+  model = small_farm(each(0..400))
+  outcome = find_plan(farm_file.parse(model.file()), plenty)
+  route = outcome.route()
+  for day, at in route { expect model.allows(route[..day], at) }
+  expect route.size == model.longest([])
+  expect outcome.ending is :complete | :short(_, true)
+}
+
+test "the herd stays as long as it can, and moves as seldom as it can" {
+  farm = farm_of(7, [
+    "paddock A; cover 3",
+    "paddock B; cover 2",
+    "paddock C; cover 4",
+    "gate A, B; gate B, C; gate A, C",
+  ])
+  expect find_plan(farm, plenty).names() == "AAACCCC"
+}
+
+test "a feed is left in a paddock that's the only way back" {
+  farm = farm_of(9, [
+    "paddock A; cover 2",
+    "paddock B; cover 3; water no; water yes from 2027-03-02",
+    "paddock C; cover 4; water no; water yes from 2027-03-06",
+    "gate A, B; gate A, C",
+  ])
+  expect find_plan(farm, plenty).names() == "ABBBACCCC"
+}
+
+test "the herd isn't led into rich grass whose water is about to fail" {
+  farm = farm_of(6, [
+    "paddock A; cover 1",
+    "paddock B; cover 99; water yes; water no from 2027-03-05",
+    "paddock C; cover 5",
+    "gate A, B; gate A, C",
+  ])
+  expect find_plan(farm, plenty).ending == :complete
+}
+
+test "a plan may have no days at all" {
+  outcome = find_plan(farm_of(3, ["paddock A; cover 0.9"]), plenty)
+  expect outcome.names() == "" and outcome.ending == :short(:grass, true)
+}
