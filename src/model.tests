@@ -84,3 +84,15 @@ pub fn SmallFarm.longest(self, route: [Size]) -> Int {
 
   most
 }
+
+// Returns what has run out on the day after a route that can't go on.
+pub fn SmallFarm.shortage(self, route: [Size]) -> Text {
+  var word = "Grass"
+  for at, field in @fields {
+    if not @has_grass(route, at) { continue }
+    if field.water[route.size] { return "Access" }
+    word = "Water"
+  }
+
+  word
+}

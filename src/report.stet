@@ -1,0 +1,96 @@
+// Writes a plan out for the farmer.
+import unicode
+import ./farm { Farm, Figure, Paddock }
+import ./plan { Plan, Prospect, Weight, one_feed }
+import ./search { Outcome }
+import ./shortage { Shortage }
+
+pub fn text(outcome: Outcome) -> Text {
+  plan = outcome.plan
+  days = plan.farm.dates.size.with_noun("day", "days")
+  verdict = match outcome.ending {
+    :complete => "Planned the whole period of {days}.\n"
+    :short(shortage, is_longest) =>
+      "Planned only {plan.stays.size} of {days}. {explanation(plan, shortage, is_longest)}"
+  }
+
+  if plan.stays.is_empty() { verdict } else { "{daily_table(plan)}\n{verdict}" }
+}
+
+fn daily_table(plan: Plan) -> Text {
+  farm = plan.farm
+  places = decimal_places(farm)
+  var rows: List<List<Text>> = [
+    ["Date", "Paddock", "Move", "Cover before", "Cover after", "Residual"],
+  ]
+  var herd = farm.start
+  for day, stay in plan.stays {
+    paddock = farm.paddocks[stay.paddock]
+    rows.push([
+      "{farm.dates[day]}",
+      paddock.name,
+      if stay.paddock == herd { "stay" } else { "from {farm.paddocks[herd].name}" },
+      cover_text(stay.grass_left + one_feed(farm), paddock, places),
+      cover_text(stay.grass_left, paddock, places),
+      figure_text(paddock.residual.units, places),
+    ])
+    herd = stay.paddock
+  }
+
+  unicode.format_table(rows, [:left, :left, :left, :right, :right, :right])
+}
+
+fn explanation(plan: Plan, shortage: Shortage, is_longest: Bool) -> Text {
+  date = plan.farm.dates[plan.stays.size]
+  herd = plan.farm.paddocks[plan.herd()].name
+  reason = match shortage {
+    :grass =>
+      "Grass ran out on {date}.\nNo paddock can feed the herd that day and keep its residual."
+    :water => "Water ran out on {date}.\nThe only paddocks with enough grass are dry that day: "
+      + "{names_where(plan, prospect => prospect.has_grass)}."
+    :access => "Access ran out on {date}.\nNo gate leads from {herd} to a paddock that has both "
+      + "grass and water that day: "
+      + "{names_where(plan, prospect => prospect.has_grass and prospect.has_water)}."
+  }
+
+  certainty = if is_longest {
+    "No safe plan is longer."
+  } else {
+    "The search stopped at its limit, so a longer plan may exist. A higher --effort looks harder."
+  }
+
+  "{reason}\n{certainty}\n"
+}
+
+fn names_where(plan: Plan, is_wanted: fn(Prospect) -> Bool) -> Text {
+  var names = List<Text>()
+  for at, paddock in plan.farm.paddocks {
+    if is_wanted(plan.prospect(at)) { names.push(paddock.name) }
+  }
+
+  names.join(", ")
+}
+
+// Covers are shown as finely as the farmer gave them. Every residual can then be shown exactly, so
+// a cover that's rounded down never seems to be below one.
+fn decimal_places(farm: Farm) -> Int {
+  var places = 0
+  for paddock in farm.paddocks {
+    for figure in paddock.growth + [paddock.cover, paddock.residual] {
+      while figure.round(places, :down) != figure { places += 1 }
+    }
+  }
+
+  places
+}
+
+fn cover_text(grass: Weight, paddock: Paddock, places: Int) -> Text {
+  figure_text(grass / paddock.area.units, places)
+}
+
+// Rounds down. This takes a Figure's units, since a cover can grow past what a Figure holds.
+fn figure_text(units: i128, places: Int) -> Text {
+  digits = "{units}".pad_start(Figure.places + 1, '0')
+  point = digits.size - Figure.places
+  if places == 0 { digits[..point] } else { "{digits[..point]}.{digits[point..point + places]}" }
+}
