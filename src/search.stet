@@ -1,6 +1,7 @@
 // Looks for the longest safe plan. The problem is NP-hard, since with no growth it can ask for a
 // path that visits every paddock once, so the search has a limit on its work.
 import ./farm { Farm }
+import ./lookahead
 import ./pasture { Pasture }
 import ./plan { Plan }
 import ./shortage { Shortage }
@@ -32,12 +33,13 @@ pub fn find_plan(farm: Farm, max_work: Int) -> Outcome {
 }
 
 // Returns the route, and whether it's certain that none is longer.
-fn longest_route(pasture: Pasture, max_work: Int) -> (List<Size>, Bool) {
+fn longest_route(take pasture: Pasture, max_work: Int) -> (List<Size>, Bool) {
   var best = List<Size>(), width = first_width, work = 0
   loop {
     found = sweep.run(pasture, width)
     if found.route.size > best.size { best = found.route }
     if found.is_exhaustive or best.size == pasture.days() { return (best, true) }
+    if not lookahead.aim_for(edit pasture, best.size + 1) { return (best, true) }
 
     work += found.work
     if work >= max_work { return (best, false) }

@@ -65,3 +65,14 @@ test "a plan may have no days at all" {
   outcome = find_plan(farm_of(3, ["paddock A; cover 0.9"]), plenty)
   expect outcome.names() == "" and outcome.ending == :short(:grass, true)
 }
+
+test "a large farm that's simply eaten out is known to have no longer plan, in one sweep" {
+  var lines: List<Text> = ["paddock A; cover 2"]
+  for at in 0..12 {
+    lines.push("paddock P{at}; cover 2; gate A, P{at}")
+    for other in 0..at { lines.push("gate P{at}, P{other}") }
+  }
+
+  outcome = find_plan(farm_of(30, lines.map(line => line[..])), 0)
+  expect outcome.plan.stays.size == 26 and outcome.ending == :short(:grass, true)
+}
