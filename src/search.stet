@@ -6,8 +6,12 @@ import ./pasture { Pasture }
 import ./plan { Plan }
 import ./shortage { Shortage }
 import ./sweep
+import ./tolls { Tolls }
 
-const first_width = 8
+// Many narrow sweeps that learn from each other find more than one wide one. The beam still widens,
+// since only a sweep that keeps every way can settle some farms.
+const first_width = 4
+const sweeps_per_width = 16
 
 // `is_longest` is false if the search gave up before it could rule out a longer plan.
 pub type Ending = complete | short(shortage: Shortage, is_longest: Bool)
@@ -34,15 +38,18 @@ pub fn find_plan(farm: Farm, max_work: Int) -> Outcome {
 
 // Returns the route, and whether it's certain that none is longer.
 fn longest_route(take pasture: Pasture, max_work: Int) -> (List<Size>, Bool) {
-  var best = List<Size>(), width = first_width, work = 0
+  var best = List<Size>(), width = first_width, work = 0, sweeps = 0
+  var tolls = Tolls(pasture)
   loop {
-    found = sweep.run(pasture, width)
+    found = sweep.run(pasture, edit tolls, width)
     if found.route.size > best.size { best = found.route }
     if found.is_exhaustive or best.size == pasture.days() { return (best, true) }
     if not lookahead.aim_for(edit pasture, best.size + 1) { return (best, true) }
 
     work += found.work
     if work >= max_work { return (best, false) }
-    width *= 2
+    tolls.raise(found.eaten_out, found.route.size)
+    sweeps += 1
+    if sweeps % sweeps_per_width == 0 { width *= 2 }
   }
 }

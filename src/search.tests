@@ -76,3 +76,22 @@ test "a large farm that's simply eaten out is known to have no longer plan, in o
   outcome = find_plan(farm_of(30, lines.map(line => line[..])), 0)
   expect outcome.plan.stays.size == 26 and outcome.ending == :short(:grass, true)
 }
+
+// Eating A first saves a move, and only goes wrong 20 days later, when the rest dry up.
+fn farm_with_drought() -> Farm {
+  var lines: List<Text> = ["paddock A; cover 8"]
+  for at in 0..10 {
+    lines.push("paddock {at}; cover 3; water yes; water no from 2027-03-23; gate A, {at}")
+    for other in 0..at { lines.push("gate {at}, {other}") }
+  }
+
+  farm_of(30, lines.map(line => line[..]))
+}
+
+test "grass is saved where there will be water in a drought" {
+  expect find_plan(farm_with_drought(), 5_000_000).names()[22..] == "AAAAAAAA"
+}
+
+test "a search that's cut short doesn't say that its plan is the longest" {
+  expect find_plan(farm_with_drought(), 0).ending == :short(:water, false)
+}

@@ -2,13 +2,15 @@
 // few cheapest ways of having the herd in each paddock. Keeping some for every paddock means that a
 // tempting dead end can't crowd out the way around it.
 import ./pasture { Feeds, Pasture }
+import ./tolls { Tolls }
 
 const move_cost = 100
 
 pub data Sweep {
-  route: List<Size>,    // the cheapest of the longest routes that were found
-  is_exhaustive: Bool,  // whether the beam was wide enough to keep every different way
-  work: Int,            // roughly in proportion to the time taken
+  route: List<Size>,      // the cheapest of the longest routes that were found
+  is_exhaustive: Bool,    // whether the beam was wide enough to keep every different way
+  eaten_out: List<Size>,  // the paddocks that it could have gone on into, if they still had grass
+  work: Int,              // roughly in proportion to the time taken
 }
 
 // One way of getting through the days so far. `step` is its place in the trail.
@@ -28,7 +30,7 @@ data Beam {
   work: Int = 0,
 }
 
-pub fn run(pasture: Pasture, width: Size) -> Sweep {
+pub fn run(pasture: Pasture, edit tolls: Tolls, width: Size) -> Sweep {
   require width >= 1
 
   var beam = Beam { width, ways: List.filled(pasture.paddocks(), List<Way>()) }
@@ -37,17 +39,19 @@ pub fn run(pasture: Pasture, width: Size) -> Sweep {
   for day in 0..pasture.days() {
     var next = List<List<Way>>()
     for to in 0..pasture.paddocks() {
-      next.push(beam.keep_cheapest(beam.arrivals(pasture, day, to), to))
+      next.push(beam.keep_cheapest(beam.arrivals(pasture, edit tolls, day, to), to))
     }
 
     if next.all(ways => ways.is_empty()) { break }
     beam.ways = next
   }
 
-  Sweep { route: beam.cheapest_route(), is_exhaustive: beam.is_exhaustive, work: beam.work }
+  route = beam.cheapest_route()
+  eaten_out = if route.size < pasture.days() { beam.open_nearby(pasture, route.size) } else { [] }
+  Sweep { route, eaten_out, is_exhaustive: beam.is_exhaustive, work: beam.work }
 }
 
-fn Beam.arrivals(self, pasture: Pasture, day: Size, to: Size) -> List<Arrival> {
+fn Beam.arrivals(self, pasture: Pasture, edit tolls: Tolls, day: Size, to: Size) -> List<Arrival> {
   allowance = pasture.allowance[day][to]
   var arrivals = List<Arrival>()
   for from in pasture.in_reach[to] {
@@ -56,7 +60,7 @@ fn Beam.arrivals(self, pasture: Pasture, day: Size, to: Size) -> List<Arrival> {
 
       // Staying is free. A move costs less if there's more to eat, since the next is further off.
       cost = if from == to { 0 } else { move_cost + move_cost / Int(allowance - way.eaten[to]) }
-      arrivals.push(Arrival { from, rank, cost: way.cost + cost })
+      arrivals.push(Arrival { from, rank, cost: way.cost + cost + tolls.charge(day, to) })
     }
   }
 
@@ -85,6 +89,18 @@ fn Beam.keep_cheapest(edit self, take arrivals: List<Arrival>, to: Size) -> List
   }
 
   kept
+}
+
+// Returns the paddocks that are open on this day, and in reach of any way in the beam.
+fn Beam.open_nearby(self, pasture: Pasture, day: Size) -> List<Size> {
+  var found = List<Size>()
+  for at, near in pasture.in_reach {
+    if pasture.allowance[day][at] > 0 and near.any(from => not @ways[from].is_empty()) {
+      found.push(at)
+    }
+  }
+
+  found
 }
 
 fn Beam.cheapest_route(self) -> List<Size> {

@@ -1,0 +1,15 @@
+import ./farm_file
+import ./model { small_farm }
+
+test "a narrow sweep is safe, and says that it's exhaustive only if it found the longest route" {
+  model = small_farm(each(0..200))
+  pasture = Pasture(farm_file.parse(model.file()))
+  longest = model.longest([])
+  var tolls = Tolls(pasture)
+  for width in 1..=3 {
+    found = run(pasture, edit tolls, width)
+    for day, at in found.route { expect model.allows(found.route[..day], at) }
+    if found.is_exhaustive { expect found.route.size == longest }
+    tolls.raise(found.eaten_out, found.route.size)
+  }
+}
