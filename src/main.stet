@@ -7,7 +7,8 @@ import ./search
 
 const work_per_effort = 1_000_000_000
 
-type Effort = Int where 1 <= it <= 1_000_000
+// Memory grows with effort too, to several gigabytes at this limit.
+type Effort = Int where 1 <= it <= 1000
 
 // Plans a herd's daily moves between paddocks.
 data Options {
