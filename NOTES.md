@@ -21,3 +21,13 @@
    truly whether grass, water or access ran out.
 6. I'm told that no longer plan exists only if none does.
 7. A mistake or a gap in my farm file is pointed out, and never filled with a guess.
+
+## Other rules that a user would notice
+- The same file and the same `--effort` always give the same plan.
+- A paddock may start below its residual. It rests until it can spare a whole day's feed.
+- The herd takes each day's feed from one paddock, and cover has no ceiling.
+- The starting paddock needs no grass or water if the herd can leave it on the first morning.
+- Names and the first word of a line ignore case. A name may have spaces, but no comma or `#`.
+- Dated lines may come in any order, and may lie outside the period. Two for one date are refused.
+- Covers are printed rounded down, to the most decimal places that any cover, residual or growth in
+  the period has. So a printed cover is never below the printed residual.

@@ -120,3 +120,14 @@ test "a reader that goes away ends the tool with 141" with scenarios {
     expect process.wait_for_exit(1m) == 141
   })
 }
+
+const example: [u8] = embed "../examples/spring.farm"
+const readme: [u8] = embed "../README.md"
+
+test "README.md shows what the example prints" with scenarios {
+  with_tool(() => {
+    ran = run_command("-", input: example)
+    expect ran.exit_code == 0
+    for line in ran.stdout.lines() { expect readme.contains(line) }
+  })
+}
