@@ -71,15 +71,27 @@ pub fn Plan.new(take farm: Farm) -> Plan {
   Plan { farm, stays: [], grass }
 }
 
-pub fn Plan.is_complete(self) -> Bool { @stays.size == @farm.dates.size }
+pub fn Plan.is_complete(self) -> Bool {
+  claim result == (@stays.size >= @farm.dates.size)
+
+  @stays.size == @farm.dates.size
+}
 
 // Returns the paddock that the herd is in when the plan ends.
-pub fn Plan.herd(self) -> Size { @stays.last()?.paddock else @farm.start }
+pub fn Plan.herd(self) -> Size {
+  claim result == if @stays.size == 0 { @farm.start } else { @stays[@stays.size - 1].paddock }
+
+  @stays.last()?.paddock else @farm.start
+}
 
 // What a paddock offers the herd on the first day that isn't planned.
 pub data Prospect { has_grass: Bool, has_water: Bool, has_access: Bool }
 
-pub fn Prospect.is_safe(self) -> Bool { @has_grass and @has_water and @has_access }
+pub fn Prospect.is_safe(self) -> Bool {
+  claim (not result) == (not @has_grass or not @has_water or not @has_access)
+
+  @has_grass and @has_water and @has_access
+}
 
 pub fn Plan.prospect(self, at: Size) -> Prospect {
   require not @is_complete(), at < @farm.paddocks.size
