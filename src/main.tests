@@ -69,10 +69,33 @@ test "a short plan is printed with what ran out" with scenarios {
   })
 }
 
+test "when access runs out, only the paddocks with both grass and water are named" with scenarios {
+  others = [
+    "paddock Dry\narea 1\ncover 2000\ngrowth 0\nwater no",
+    "paddock Bare\narea 1\ncover 1000\ngrowth 0",
+    "paddock Hill\narea 1\ncover 2000\ngrowth 0",
+  ].join("\n")
+  with_tool(() => {
+    printed = run_command("-", input: "{sample.replace("gate", "#")}\n{others}").stdout
+    expect printed.contains("both grass and water that day: River Flat, Hill.\n")
+  })
+}
+
 test "covers are shown as finely as they were given, and rounded down" with scenarios {
   with_tool(() => {
     printed = run_command("-", input: sample.replace("residual 1000", "residual 999.95")).stdout
     expect printed.lines()[2].ends_with("1050.00      1016.66    999.95")
+  })
+}
+
+test "the finest cover, residual or growth sets the decimal places" with scenarios {
+  (given, finer, shown) = each(
+    ("cover 1050", "cover 1050.5", "1105.0       1005.0    1000.0"),
+    ("growth 20", "growth 20.0001", "1105.0000    1005.0000  1000.0000"),
+    ("area 3", "area 3.25", "1105         1005      1000"),
+  )
+  with_tool(() => {
+    expect run_command("-", input: sample.replace(given, finer)).stdout.lines()[1].ends_with(shown)
   })
 }
 
@@ -82,17 +105,22 @@ test "what's printed agrees with the model" with scenarios {
     ran = run_command("-", input: model.file())
     var route = List<Size>()
     for line in ran.stdout.lines().filter(line => line.starts_with("2027")) {
-      [date, name, .., _, after, _] = line.words().list() else panic("a row has every column")
-      at = Size(name[1..].to_int() else panic("the model's paddocks are numbered"))
-      expect date == "2027-03-{(route.size + 1).zero_pad(2)}" and model.allows(route, at)
+      words = line.words().list()
+      at = Size(words[1][1..].to_int() else panic("the model's paddocks are numbered"))
+      expect model.allows(route, at)
       route.push(at)
-      expect after == "{model.sixths(route, at) / 6}"
+      expect words.join(" ") == model.row(route)
     }
 
     expect route.size == model.longest([])
-    expect ran.exit_code == if route.size == model.days { 0 } else { 1 }
-    if route.size < model.days {
-      expect ran.stdout.contains("{model.shortage(route)} ran out")
+    days = if model.days == 1 { "1 day" } else { "{model.days} days" }
+    if route.size == model.days {
+      expect ran.exit_code == 0 and ran.stdout.ends_with("Planned the whole period of {days}.\n")
+    } else {
+      expect ran.exit_code == 1
+      expect ran.stdout.ends_with(
+        "Planned only {route.size} of {days}. {model.shortage(route)}\nNo safe plan is longer.\n"
+      )
     }
   })
 }

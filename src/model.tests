@@ -43,7 +43,7 @@ pub fn SmallFarm.file(self) -> Text {
   for at, field in @fields {
     text.add("paddock P{at}\narea {field.area}\ncover {field.cover}\nresidual {field.residual}\n")
     for day in 0..@days {
-      date = "2027-03-{(day + 1).zero_pad(2)}"
+      date = date_of(day)
       text.add("growth {field.growth[day]} from {date}\n")
       text.add("water {if field.water[day] { "yes" } else { "no" }} from {date}\n")
     }
@@ -85,14 +85,33 @@ pub fn SmallFarm.longest(self, route: [Size]) -> Int {
   most
 }
 
-// Returns what has run out on the day after a route that can't go on.
+// Returns the words in the table's row for the last day of the route.
+pub fn SmallFarm.row(self, route: [Size]) -> Text {
+  day = route.size - 1
+  at = route[day]
+  from = route[..day].last() else @start
+  move = if from == at { "stay" } else { "from P{from}" }
+  before = @sixths(route[..day], at) / 6 + @fields[at].growth[day]
+  "{date_of(day)} P{at} {move} {before} {@sixths(route, at) / 6} {@fields[at].residual}"
+}
+
+// Returns the two lines that say what has run out on the day after a route that can't go on.
 pub fn SmallFarm.shortage(self, route: [Size]) -> Text {
-  var word = "Grass"
+  var dry = List<Text>(), cut_off = List<Text>()
   for at, field in @fields {
     if not @has_grass(route, at) { continue }
-    if field.water[route.size] { return "Access" }
-    word = "Water"
+    if field.water[route.size] { cut_off.push("P{at}") } else { dry.push("P{at}") }
   }
 
-  word
+  ran_out = "ran out on {date_of(route.size)}."
+  if not cut_off.is_empty() {
+    "Access {ran_out}\nNo gate leads from P{route.last() else @start} to a paddock that has both "
+      + "grass and water that day: {cut_off.join(", ")}."
+  } else if not dry.is_empty() {
+    "Water {ran_out}\nThe only paddocks with enough grass are dry that day: {dry.join(", ")}."
+  } else {
+    "Grass {ran_out}\nNo paddock can feed the herd that day and keep its residual."
+  }
 }
+
+fn date_of(day: Int) -> Text { "2027-03-{(day + 1).zero_pad(2)}" }
