@@ -30,6 +30,13 @@ fn complain(exit: Exit, message: Str) -> u8 {
 }
 
 fn main() -> u8 {
+  // The search is allowed work in proportion to --effort.
+  claim before search.find_plan(_, max_work) {
+    any cli.read<Options>(_, _, _, _, _) returned options {
+      max_work == options.effort * work_per_effort
+    }
+  }
+
   options = cli.read<Options>("graze") catch e { return cli.report(e) }
   bytes = io.reader_or_stdin(options.farm.path()).read_all() catch e {
     return complain(:bad_input, "{e}")

@@ -41,3 +41,28 @@ expect_text err 'no such file or folder'
 
 expect_exit 3 sh -c '"$PROGRAM" farm > /dev/full'
 expect_text err 'the output is incomplete'
+
+# Once the herd has eaten its way through Gap, there's no way back, so it can use only one of East
+# and West. Ruling out every other order takes more than the default effort. If the search gets
+# better at it, raise the cover.
+cat > hard <<END
+period 2027-03-01 to 2027-06-30
+appetite 1
+start A
+every paddock
+  area 1
+  cover 10
+  residual 0
+  growth 0
+  water yes
+END
+printf 'paddock %s\n' A B C D East West Gap >> hard
+echo 'cover 1' >> hard
+printf 'gate %s\n' A,B A,C A,D B,C B,D C,D A,Gap Gap,East Gap,West >> hard
+expect_exit 1 "$PROGRAM" hard
+expect_text out 'Planned only 51 of 122 days.'
+expect_text out 'a longer plan may exist'
+
+expect_exit 1 "$PROGRAM" hard --effort 5
+expect_text out 'Planned only 51 of 122 days.'
+expect_text out 'No safe plan is longer.'
