@@ -24,6 +24,9 @@ pub fn find_plan(farm: Farm, max_work: Int) -> Outcome {
   claim (result.ending is :complete) == (result.plan.stays.size == farm.dates.size)
   claim if result.ending is :short(reason, _) { shortage.find(result.plan) == reason }
 
+  // The plan is as long as any route that the search came across.
+  claim every sweep.run(_, _, _) returned found { found.route.size <= result.plan.stays.size }
+
   (route, is_longest) = longest_route(Pasture(farm), max_work)
   var plan = Plan(farm)
   for at in route {
@@ -38,9 +41,13 @@ pub fn find_plan(farm: Farm, max_work: Int) -> Outcome {
 
 // Returns the route, and whether it's certain that none is longer.
 fn longest_route(take pasture: Pasture, max_work: Int) -> (List<Size>, Bool) {
+  claim every sweep.run(_, _, _) returned found { found.route.size <= result.0.size }
+
   var best = List<Size>(), width = first_width, work = 0, sweeps = 0
   var tolls = Tolls(pasture)
   loop {
+    invariant every sweep.run(_, _, _) returned found { found.route.size <= best.size }
+
     found = sweep.run(pasture, edit tolls, width)
     if found.route.size > best.size { best = found.route }
     if found.is_exhaustive or best.size == pasture.days() { return (best, true) }

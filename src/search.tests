@@ -1,3 +1,4 @@
+import random
 import ./farm_file
 import ./model { small_farm }
 
@@ -94,4 +95,26 @@ test "grass is saved where there will be water in a drought" {
 
 test "a search that's cut short doesn't say that its plan is the longest" {
   expect find_plan(farm_with_drought(), 0).ending == :short(:water, false)
+}
+
+// A square of 16 paddocks with uneven grass, where the herd can easily wall itself in.
+fn maze(seed: Int) -> Farm {
+  var rng = random.new(seed), lines: List<Text> = ["paddock A; cover 0; gate A, 5"]
+  for at in 0..16 {
+    lines.push("paddock {at}; cover {rng.below(4)}")
+    if at % 4 > 0 { lines.push("gate {at}, {at - 1}") }
+    if at >= 4 { lines.push("gate {at}, {at - 4}") }
+  }
+
+  farm_of(31, lines.map(line => line[..]))
+}
+
+test "more work never gives a shorter plan, though a later sweep may do worse" {
+  farm = maze(each(0..10))
+  var longest = 0
+  for max_work in 0..400_000 by 50_000 {
+    days = find_plan(farm, max_work).plan.stays.size
+    expect days >= longest
+    longest = days
+  }
 }
