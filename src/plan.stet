@@ -1,5 +1,6 @@
 // The grazing rules. A Plan can only be built here, a day at a time, and can never break them.
 import ./farm { Farm, Figure, Paddock }
+import ./routes { feeds_from, is_one_move, is_safe_next, is_safe_route }
 
 // A weight of grass, in the units of a cover times the units of an area. Keeping weights and not
 // covers means that a feed is never divided by an area, so nothing is rounded.
@@ -52,10 +53,31 @@ spec fn standing(farm: Farm, stays: [Stay], at: Int, days: Int) -> Int {
   cover * paddock.area.units - feeds * farm.appetite.units * 10_000
 }
 
-spec fn is_one_move(farm: Farm, from: Int, to: Int) -> Bool {
-  from == to or any gate in farm.gates {
-    (gate.one == from and gate.other == to) or (gate.one == to and gate.other == from)
+pub spec fn Plan.route(self) -> [Size] { @stays.map(stay => stay.paddock) }
+
+// So whatever holds of every safe route holds of every plan.
+pub proof fn follows_a_safe_route(plan: Plan) {
+  claim is_safe_route(plan.farm, plan.route())
+
+  prove every day in 0..plan.stays.size {
+    is_safe_next(plan.farm, plan.route()[..day], plan.route()[day])
+  } by {
+    counts_the_same_feeds(plan.stays, plan.stays[day].paddock, day)
   }
+}
+
+// And every safe route can be planned, since no safe day is refused.
+pub proof fn offers_every_safe_day(plan: Plan, at: Size) {
+  require plan.stays.size < plan.farm.dates.size, at < plan.farm.paddocks.size
+  claim plan.prospect(at).is_safe() == is_safe_next(plan.farm, plan.route(), at)
+
+  counts_the_same_feeds(plan.stays, at, plan.stays.size)
+}
+
+proof fn counts_the_same_feeds(stays: [Stay], at: Int, days: Int) {
+  require 0 <= days <= stays.size
+  claim feeds_from(stays.map(stay => stay.paddock)[..days], at)
+    == stays[..days].count(stay => stay.paddock == at)
 }
 
 // Returns the weight of grass that this cover comes to, over the whole paddock.

@@ -1,0 +1,36 @@
+// The grazing rules, said of a route: the paddock that the herd grazes on each day, from the first.
+// Only claims use this module. It lets them speak of the routes that the search never tried.
+import ./farm { Farm }
+
+pub spec fn is_safe_route(farm: Farm, route: [Size]) -> Bool {
+  every day in 0..route.size { is_safe_next(farm, route[..day], route[day]) }
+}
+
+// Whether the herd may graze this paddock on the day after the route.
+pub spec fn is_safe_next(farm: Farm, route: [Size], to: Size) -> Bool {
+  route.size < farm.dates.size
+    and to < farm.paddocks.size
+    and is_one_move(farm, herd_after(farm.start, route), to)
+    and farm.paddocks[to].has_water[route.size]
+    and (feeds_from(route, to) + 1) * farm.appetite.units * 10_000
+      <= spare_grass(farm, to, route.size + 1)
+}
+
+pub spec fn is_one_move(farm: Farm, from: Int, to: Int) -> Bool {
+  from == to or any gate in farm.gates {
+    (gate.one == from and gate.other == to) or (gate.one == to and gate.other == from)
+  }
+}
+
+pub spec fn herd_after(start: Size, route: [Size]) -> Size {
+  if route.size == 0 { start } else { route[route.size - 1] }
+}
+
+pub spec fn feeds_from(route: [Size], at: Int) -> Int { route.count(grazed => grazed == at) }
+
+// The weight of grass above its residual that a paddock would have after this many days of rest.
+pub spec fn spare_grass(farm: Farm, at: Int, days: Int) -> Int {
+  paddock = farm.paddocks[at]
+  cover = paddock.cover.units + paddock.growth[..days].sum(growth => growth.units)
+  cover * paddock.area.units - paddock.residual.units * paddock.area.units
+}
