@@ -1,7 +1,10 @@
 // The farm in the form that the search needs. The herd eats the same every day, so all that matters
 // about a paddock's past is how many feeds have been taken from it, and not when.
+part proofs/pasture
+
 import ./farm { Farm }
 import ./plan { one_feed, weigh }
+import ./routes { feeds_from, herd_after, is_one_move, is_safe_next, is_safe_route, spare_grass }
 
 pub type Feeds = u32
 
@@ -16,19 +19,97 @@ pub data Pasture {
   allowance: List<List<Feeds>>,
 }
 
+// Every list has an item for each paddock, and gates work both ways.
+pub spec fn Pasture.is_valid(self) -> Bool {
+  @start < @in_reach.size
+    and (every row in @allowance { row.size == @in_reach.size })
+    and every at in 0..@in_reach.size {
+      every near in @in_reach[at] { near < @in_reach.size and @in_reach[near].has(Size(at)) }
+    }
+}
+
+pub spec fn Pasture.allows(self, route: [Size]) -> Bool {
+  every day in 0..route.size { @allows_next(route[..day], route[day]) }
+}
+
+// Whether the herd may graze this paddock on the day after the route.
+pub spec fn Pasture.allows_next(self, route: [Size], to: Size) -> Bool {
+  to < @in_reach.size
+    and @in_reach[to].has(herd_after(@start, route))
+    and feeds_from(route, to) < @allowed(route.size, to)
+}
+
+// The allowance, which is 0 outside the period.
+pub spec fn Pasture.allowed(self, day: Int, at: Int) -> Int {
+  if 0 <= day < @allowance.size and 0 <= at < @allowance[day].size {
+    @allowance[day][at]
+  } else {
+    0
+  }
+}
+
 pub fn Pasture.new(farm: Farm) -> Pasture {
+  claim result.is_valid() and result.allowance.size == farm.dates.size
+
+  // It allows every safe route, and no other.
+  claim every route: List<Size> { result.allows(route) == is_safe_route(farm, route) }
+
+  pasture = Pasture { start: farm.start, in_reach: reach(farm), allowance: allowances(farm) }
+  prove every route: List<Size> { pasture.allows(route) == is_safe_route(farm, route) } by {
+    prove every day in 0..route.size {
+      pasture.allows_next(route[..day], route[day]) == is_safe_next(farm, route[..day], route[day])
+    } by {
+      allows_the_safe_days(farm, pasture, route[..day], route[day])
+    }
+  }
+
+  pasture
+}
+
+fn reach(farm: Farm) -> List<List<Size>> {
+  claim lists_the_moves(farm, result)
+
   var in_reach: List<List<Size>> = List.filled_by(farm.paddocks.size, at => [at])
-  for gate in farm.gates {
+  for done, gate in farm.gates {
+    invariant every at in 0..in_reach.size {
+      every near: Size {
+        in_reach[at].has(near)
+          == (near == at or any earlier in farm.gates[..done] {
+            (earlier.one == near and earlier.other == at)
+              or (earlier.one == at and earlier.other == near)
+          })
+      }
+    }
+
     in_reach[gate.one].push_unique(gate.other)
     in_reach[gate.other].push_unique(gate.one)
   }
+
+  in_reach
+}
+
+fn allowances(farm: Farm) -> List<List<Feeds>> {
+  claim counts_the_feeds(farm, result)
 
   days = farm.dates.size
   var allowance = List.filled(days, List.filled(farm.paddocks.size, Feeds(0)))
   for at, paddock in farm.paddocks {
     var spare = weigh(paddock.cover, paddock) - weigh(paddock.residual, paddock)
     for day in 0..days {
+      invariant spare == spare_grass(farm, at, day)
+      invariant every each_day in 0..days {
+        every each in 0..farm.paddocks.size {
+          allowance[each_day][each]
+            == if each < at or (each == at and each_day < day) {
+              spare_feeds(farm, each_day, each)
+            } else {
+              0
+            }
+        }
+      }
+
       spare += weigh(paddock.growth[day], paddock)
+      prove spare == spare_grass(farm, at, day + 1)
       if paddock.has_water[day] and spare > 0 {
         // The herd can't use more feeds than there are days.
         allowance[day][at] = Feeds(min(spare / one_feed(farm), days))
@@ -36,7 +117,7 @@ pub fn Pasture.new(farm: Farm) -> Pasture {
     }
   }
 
-  Pasture { start: farm.start, in_reach, allowance }
+  allowance
 }
 
 pub fn Pasture.days(self) -> Size { @allowance.size }

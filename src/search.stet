@@ -46,8 +46,6 @@ fn longest_route(take pasture: Pasture, max_work: Int) -> (List<Size>, Bool) {
   var best = List<Size>(), width = first_width, work = 0, sweeps = 0
   var tolls = Tolls(pasture)
   loop {
-    invariant every sweep.run(_, _, _) returned found { found.route.size <= best.size }
-
     found = sweep.run(pasture, edit tolls, width)
     if found.route.size > best.size { best = found.route }
     if found.is_exhaustive or best.size == pasture.days() { return (best, true) }

@@ -1,0 +1,33 @@
+// Why a pasture allows just the farm's safe routes.
+part of pasture
+
+spec fn lists_the_moves(farm: Farm, in_reach: [List<Size>]) -> Bool {
+  in_reach.size == farm.paddocks.size and every at in 0..in_reach.size {
+    every near: Size { in_reach[at].has(near) == is_one_move(farm, near, at) }
+  }
+}
+
+spec fn counts_the_feeds(farm: Farm, allowance: [List<Feeds>]) -> Bool {
+  allowance.size == farm.dates.size
+    and (every row in allowance { row.size == farm.paddocks.size })
+    and every day in 0..allowance.size {
+      every at in 0..farm.paddocks.size { allowance[day][at] == spare_feeds(farm, day, at) }
+    }
+}
+
+spec fn spare_feeds(farm: Farm, day: Int, at: Int) -> Int {
+  opaque
+  spare = spare_grass(farm, at, day + 1)
+  if not farm.paddocks[at].has_water[day] or spare <= 0 { return 0 }
+  min(spare / (farm.appetite.units * 10_000), farm.dates.size)
+}
+
+proof fn allows_the_safe_days(farm: Farm, pasture: Pasture, route: [Size], to: Size) {
+  require pasture.start == farm.start, lists_the_moves(farm, pasture.in_reach)
+  require counts_the_feeds(farm, pasture.allowance)
+  claim pasture.allows_next(route, to) == is_safe_next(farm, route, to)
+
+  if route.size < farm.dates.size and to < farm.paddocks.size {
+    prove pasture.allowed(route.size, to) == spare_feeds(farm, route.size, to)
+  }
+}
