@@ -1,10 +1,16 @@
 // Looks ahead for dead ends, in ways that are quick and never rule out a route that would work.
+part proofs/lookahead
+
 import ./pasture { Pasture }
+import ./routes { feeds_from, herd_after }
 
 // Closes each paddock on the days when no route of at least `goal` days could use it. Returns false
 // if it's plain that there is no such route.
 pub fn aim_for(edit pasture: Pasture, goal: Size) -> Bool {
   require 1 <= goal <= pasture.days()
+  proved require pasture.is_valid()
+  claim pasture.narrows(old pasture, goal)
+  claim result or pasture.lasts_at_most(goal - 1)
 
   close_unreachable(edit pasture)
   close_dead_ends(edit pasture, goal)
@@ -12,7 +18,12 @@ pub fn aim_for(edit pasture: Pasture, goal: Size) -> Bool {
 }
 
 fn close_unreachable(edit pasture: Pasture) {
+  proved require pasture.is_valid()
+  claim pasture.narrows(old pasture, 0)
+
   for day in 0..pasture.days() {
+    invariant pasture.narrows(old pasture, 0)
+
     for at in 0..pasture.paddocks() {
       is_reached = if day == 0 {
         pasture.in_reach[at].has(pasture.start)
@@ -20,36 +31,73 @@ fn close_unreachable(edit pasture: Pasture) {
         is_any_open_near(pasture, at, day - 1)
       }
 
-      if not is_reached { pasture.allowance[day][at] = 0 }
+      if not is_reached {
+        proof no_route_arrives(pasture, day, at)
+        close(edit pasture, day, at)
+      }
     }
   }
 }
 
 fn close_dead_ends(edit pasture: Pasture, goal: Size) {
+  proved require pasture.is_valid()
+  claim pasture.narrows(old pasture, goal)
+
   for day in reverse 0..goal - 1 {
+    invariant pasture.narrows(old pasture, goal)
+
     for at in 0..pasture.paddocks() {
-      if not is_any_open_near(pasture, at, day + 1) { pasture.allowance[day][at] = 0 }
+      if not is_any_open_near(pasture, at, day + 1) {
+        proof no_route_leaves(pasture, day, at, goal)
+        close(edit pasture, day, at)
+      }
     }
   }
 }
 
+fn close(edit pasture: Pasture, day: Size, at: Size) {
+  proved require pasture.is_valid()
+  claim pasture.is_valid() and pasture.allowance.size == (old pasture).allowance.size
+  claim every route: List<Size> {
+    pasture.allows(route) == ((old pasture).allows(route) and not grazes(route, day, at))
+  }
+
+  pasture.allowance[day][at] = 0
+}
+
 fn is_any_open_near(pasture: Pasture, at: Size, day: Size) -> Bool {
+  proved require pasture.is_valid()
+  claim result or is_shut_in(pasture, at, day)
+
   pasture.in_reach[at].any(near => pasture.allowance[day][near] > 0)
 }
 
 // Every run of days that ends at the goal needs a feed for each of them. A paddock can give no more
 // than its largest allowance in that run, and no more than one on each day that it's open.
 fn has_enough_feeds(pasture: Pasture, goal: Size) -> Bool {
+  proved require pasture.is_valid()
+  claim result or pasture.lasts_at_most(goal - 1)
+
   var largest = List.filled(pasture.paddocks(), 0), open_days = List.filled(pasture.paddocks(), 0)
   for day in reverse 0..goal {
+    invariant every at in 0..pasture.paddocks() {
+      largest[at] == largest_allowance(pasture, at, day, goal)
+        and open_days[at] == days_open(pasture, at, day, goal)
+    }
+
     var feeds = 0
     for at, allowance in pasture.allowance[day] {
+      invariant feeds == feeds_on_offer(pasture, at, day, goal)
+
       largest[at] = max(largest[at], Int(allowance))
       if allowance > 0 { open_days[at] += 1 }
       feeds += min(largest[at], open_days[at])
     }
 
-    if feeds < goal - day { return false }
+    if feeds < goal - day {
+      prove pasture.lasts_at_most(goal - 1) by { falls_short(pasture, day, goal) }
+      return false
+    }
   }
 
   true

@@ -39,6 +39,21 @@ pub spec fn Pasture.allows_next(self, route: [Size], to: Size) -> Bool {
     and feeds_from(route, to) < @allowed(route.size, to)
 }
 
+// Whether this is `wider` with some paddocks closed on some days, at no loss to a route of at least
+// `goal` days.
+pub spec fn Pasture.narrows(self, wider: Pasture, goal: Int) -> Bool {
+  @is_valid() and @allowance.size == wider.allowance.size and every route: List<Size> {
+    if @allows(route) { wider.allows(route) } else { route.size < goal or not wider.allows(route) }
+  }
+}
+
+// Whether no route that it allows is longer than this.
+pub spec fn Pasture.lasts_at_most(self, days: Int) -> Bool {
+  every route: List<Size> {
+    if @allows(route) { route.size <= days }
+  }
+}
+
 // The allowance, which is 0 outside the period.
 pub spec fn Pasture.allowed(self, day: Int, at: Int) -> Int {
   if 0 <= day < @allowance.size and 0 <= at < @allowance[day].size {

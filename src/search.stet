@@ -41,6 +41,7 @@ pub fn find_plan(farm: Farm, max_work: Int) -> Outcome {
 
 // Returns the route, and whether it's certain that none is longer.
 fn longest_route(take pasture: Pasture, max_work: Int) -> (List<Size>, Bool) {
+  proved require pasture.is_valid()
   claim every sweep.run(_, _, _) returned found { found.route.size <= result.0.size }
 
   var best = List<Size>(), width = first_width, work = 0, sweeps = 0
