@@ -47,6 +47,11 @@ pub spec fn Pasture.narrows(self, wider: Pasture, goal: Int) -> Bool {
   }
 }
 
+// Whether the herd has nowhere to go after this route.
+pub spec fn Pasture.stops(self, route: [Size]) -> Bool {
+  every to: Size { not @allows_next(route, to) }
+}
+
 // Whether no route that it allows is longer than this.
 pub spec fn Pasture.lasts_at_most(self, days: Int) -> Bool {
   every route: List<Size> {
@@ -67,18 +72,15 @@ pub fn Pasture.new(farm: Farm) -> Pasture {
   claim result.is_valid() and result.allowance.size == farm.dates.size
 
   // It allows every safe route, and no other.
-  claim every route: List<Size> { result.allows(route) == is_safe_route(farm, route) }
-
-  pasture = Pasture { start: farm.start, in_reach: reach(farm), allowance: allowances(farm) }
-  prove every route: List<Size> { pasture.allows(route) == is_safe_route(farm, route) } by {
-    prove every day in 0..route.size {
-      pasture.allows_next(route[..day], route[day]) == is_safe_next(farm, route[..day], route[day])
-    } by {
-      allows_the_safe_days(farm, pasture, route[..day], route[day])
+  claim every route: List<Size> {
+    every to: Size {
+      result.allows_next(route, to) == is_safe_next(farm, route, to)
     }
   }
 
-  pasture
+  claim every route: List<Size> { result.allows(route) == is_safe_route(farm, route) }
+
+  Pasture { start: farm.start, in_reach: reach(farm), allowance: allowances(farm) }
 }
 
 fn reach(farm: Farm) -> List<List<Size>> {
@@ -138,3 +140,16 @@ fn allowances(farm: Farm) -> List<List<Feeds>> {
 pub fn Pasture.days(self) -> Size { @allowance.size }
 
 pub fn Pasture.paddocks(self) -> Size { @in_reach.size }
+
+// A route that's one short of the goal isn't stopped by anything that was closed.
+pub proof fn stops_in_the_wider(narrow: Pasture, wider: Pasture, route: List<Size>, goal: Int) {
+  require narrow.narrows(wider, goal),
+    narrow.allows(route),
+    narrow.stops(route),
+    route.size + 1 >= goal
+  claim wider.stops(route)
+
+  prove every to: Size { not wider.allows_next(route, to) } by {
+    if wider.allows_next(route, to) { prove wider.allows(route + [to]) }
+  }
+}

@@ -132,6 +132,8 @@ pub fn Plan.prospect(self, at: Size) -> Prospect {
 pub fn Plan.graze(edit self, at: Size) -> Bool {
   require not @is_complete(), at < @farm.paddocks.size
   claim result == (old self).prospect(at).is_safe()
+  claim result == is_safe_next(@farm, (old self).route(), at)
+  claim if result { @route() == (old self).route() + [at] }
   claim @farm == old @farm
   claim if result {
     @stays.size == (old @stays).size + 1 and @herd() == at
@@ -139,6 +141,7 @@ pub fn Plan.graze(edit self, at: Size) -> Bool {
     self == old self
   }
 
+  proof offers_every_safe_day(self, at)
   if not @prospect(at).is_safe() { return false }
 
   day = @stays.size

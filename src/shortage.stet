@@ -1,5 +1,6 @@
 // Says why a plan stops early.
-import ./plan { Plan, Prospect }
+import ./plan { Plan, Prospect, offers_every_safe_day }
+import ./routes { is_safe_next }
 
 pub type Shortage = grass | water | access
 
@@ -7,6 +8,10 @@ pub type Shortage = grass | water | access
 pub fn find(plan: Plan) -> Shortage? {
   require not plan.is_complete()
   claim (result is none) == any at in 0..plan.farm.paddocks.size { plan.prospect(at).is_safe() }
+  claim if result is none {
+    any at in 0..plan.farm.paddocks.size { is_safe_next(plan.farm, plan.route(), at) }
+  }
+
   claim (result is some(:grass))
     == every at in 0..plan.farm.paddocks.size { not plan.prospect(at).has_grass }
   claim (result is some(:grass | :water)) == every at in 0..plan.farm.paddocks.size {
@@ -16,6 +21,7 @@ pub fn find(plan: Plan) -> Shortage? {
   var shortage = Shortage.grass
   for at in 0..plan.farm.paddocks.size {
     prospect = plan.prospect(at)
+    proof offers_every_safe_day(plan, at)
     if prospect.is_safe() { return none }
     if prospect.has_grass and prospect.has_water { shortage = :access }
     if prospect.has_grass and shortage is :grass { shortage = :water }

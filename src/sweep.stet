@@ -1,7 +1,10 @@
 // One pass of the search, which is a beam search. It goes through the days in order, and keeps the
 // few cheapest ways of having the herd in each paddock. Keeping some for every paddock means that a
 // tempting dead end can't crowd out the way around it.
+part proofs/sweep
+
 import ./pasture { Feeds, Pasture }
+import ./routes { feeds_from, herd_after }
 import ./tolls { Tolls }
 
 const move_cost = 100
@@ -14,10 +17,10 @@ pub data Sweep {
 }
 
 // One way of getting through the days so far. `step` is its place in the trail.
-data Way { eaten: List<Feeds>, cost: Int, step: Size? }
+data Way { eaten: List<Feeds>, cost: Int, step: Size?, route: ProofOnly<List<Size>> }
 
 // Each step names the one before it, so that ways can share their past.
-data Step { paddock: Size, previous: Size? }
+data Step { paddock: Size, previous: Size?, route: ProofOnly<List<Size>> }
 
 // A way that could go on into a paddock: it's `ways[from][rank]`, and would then cost this much.
 data Arrival { from: Size, rank: Size, cost: Int }
@@ -32,18 +35,40 @@ data Beam {
 
 pub fn run(pasture: Pasture, edit tolls: Tolls, width: Size) -> Sweep {
   require width >= 1
+  proved require pasture.is_valid()
+
+  // The route is safe, and goes on for as long as it can.
+  claim pasture.allows(result.route) and pasture.stops(result.route)
+  claim if result.is_exhaustive { pasture.lasts_at_most(result.route.size) }
 
   var beam = Beam { width, ways: List.filled(pasture.paddocks(), List<Way>()) }
-  unmoved = Way { eaten: List.filled(pasture.paddocks(), Feeds(0)), cost: 0, step: none }
+  unmoved = Way {
+    eaten: List.filled(pasture.paddocks(), Feeds(0)),
+    cost: 0,
+    step: none,
+    route: proof_only([]),
+  }
+
   beam.ways[pasture.start].push(unmoved)
+  spec var days_filled = 0
   for day in 0..pasture.days() {
-    var next = List<List<Way>>()
-    for to in 0..pasture.paddocks() {
-      next.push(beam.keep_cheapest(beam.arrivals(pasture, edit tolls, day, to), to))
+    // Every way is safe. Until one is dropped, every safe route has a way that has eaten the same.
+    invariant days_filled == day and are_safe(beam.ways, pasture, day)
+    invariant if beam.is_exhaustive { stand_for_all(beam.ways, pasture, day) }
+
+    next = beam.next_ways(pasture, edit tolls, day)
+    if next.all(ways => ways.is_empty()) { break }
+
+    if beam.is_exhaustive {
+      proof still_stand_for_all(beam.ways, next, pasture, day)
     }
 
-    if next.all(ways => ways.is_empty()) { break }
     beam.ways = next
+    spec days_filled += 1
+  }
+
+  if beam.is_exhaustive {
+    proof none_is_longer(beam.ways, pasture, days_filled)
   }
 
   route = beam.cheapest_route()
@@ -51,11 +76,45 @@ pub fn run(pasture: Pasture, edit tolls: Tolls, width: Size) -> Sweep {
   Sweep { route, eaten_out, is_exhaustive: beam.is_exhaustive, work: beam.work }
 }
 
+// Returns the ways of going on for one more day, by the paddock that the herd is then in.
+fn Beam.next_ways(edit self, pasture: Pasture, edit tolls: Tolls, day: Size) -> List<List<Way>> {
+  proved require pasture.is_valid(), @width >= 1
+  proved require are_safe(@ways, pasture, day), are_traced(@ways, @trail)
+  claim @ways == old @ways and @width == old @width and (old @is_exhaustive or not @is_exhaustive)
+  claim are_safe(result, pasture, day + 1)
+    and are_traced(result, @trail)
+    and are_traced(@ways, @trail)
+  claim every to, kept in result { go_on(@ways, kept, pasture, day, to, @is_exhaustive) }
+
+  var next = List<List<Way>>()
+  for to in 0..pasture.paddocks() {
+    invariant next.size == to and are_traced(next, @trail) and are_traced(@ways, @trail)
+
+    arrivals = @arrivals(pasture, edit tolls, day, to)
+    spec offered = arrivals
+    kept = @keep_cheapest(arrivals, to)
+    proof keeps_safe_ways(@ways, offered, kept, pasture, day, to)
+    next.push(kept)
+  }
+
+  next
+}
+
 fn Beam.arrivals(self, pasture: Pasture, edit tolls: Tolls, day: Size, to: Size) -> List<Arrival> {
+  claim every arrival in result {
+    can_enter(@ways, arrival.from, arrival.rank, pasture, day, to)
+  }
+
+  claim every from in pasture.in_reach[to] { all_arrive(@ways, from, result, pasture, day, to) }
+
   allowance = pasture.allowance[day][to]
   var arrivals = List<Arrival>()
   for from in pasture.in_reach[to] {
     for rank, way in @ways[from] {
+      invariant every better in 0..rank {
+        if can_enter(@ways, from, better, pasture, day, to) { lists(arrivals, from, better) }
+      }
+
       if way.eaten[to] >= allowance { continue }
 
       // Staying is free. A move costs less if there's more to eat, since the next is further off.
@@ -69,10 +128,35 @@ fn Beam.arrivals(self, pasture: Pasture, edit tolls: Tolls, day: Size, to: Size)
 
 // Two ways that have eaten the same have the same future, so only the cheaper one is kept.
 fn Beam.keep_cheapest(edit self, take arrivals: List<Arrival>, to: Size) -> List<Way> {
+  proved require are_traced(@ways, @trail), @width >= 1
+  claim @ways == old @ways and @width == old @width and (old @is_exhaustive or not @is_exhaustive)
+  claim (old @trail).is_prefix_of(@trail) and is_linked(@trail)
+  claim every way in result { leads_along(@trail, way.step, way.route) }
+  claim every way in result {
+    any arrival in old arrivals { comes_by(way, @ways, arrival, to) }
+  }
+
+  claim (old arrivals).is_empty() or not result.is_empty()
+  claim if @is_exhaustive {
+    every arrival in old arrivals {
+      any way in result { eats_like(way, @ways, arrival, to) }
+    }
+  }
+
   arrivals.sort_by(arrival => arrival.cost)
   @work += 1 + 10 * arrivals.size
   var kept = List<Way>(), seen = Set<List<Feeds>>()
-  for arrival in arrivals {
+  for done, arrival in arrivals {
+    invariant every eaten: List<Feeds> {
+      if seen.has(eaten) {
+        any way in kept { is_one_more(way.eaten, eaten, to) }
+      }
+    }
+
+    invariant every each in arrivals[..done] {
+      any way in kept { eats_like(way, @ways, each, to) }
+    }
+
     way = @ways[arrival.from][arrival.rank]
     @work += 50 + way.eaten.size
     if seen.has(way.eaten) { continue }
@@ -84,8 +168,9 @@ fn Beam.keep_cheapest(edit self, take arrivals: List<Arrival>, to: Size) -> List
     seen.add(way.eaten)
     var eaten = way.eaten
     eaten[to] += 1
-    kept.push(Way { eaten, cost: arrival.cost, step: @trail.size })
-    @trail.push(Step { paddock: to, previous: way.step })
+    route: ProofOnly<List<Size>> = proof_only(way.route + [to])
+    kept.push(Way { eaten, cost: arrival.cost, step: @trail.size, route })
+    @trail.push(Step { paddock: to, previous: way.step, route })
   }
 
   kept
@@ -104,10 +189,20 @@ fn Beam.open_nearby(self, pasture: Pasture, day: Size) -> List<Size> {
 }
 
 fn Beam.cheapest_route(self) -> List<Size> {
+  proved require are_traced(@ways, @trail)
+  claim any ways in @ways {
+    any way in ways { way.route == result }
+  }
+
   leaders = @ways.filter_map(ways => ways.first())
   cheapest = leaders.min_by(way => way.cost) else panic("the beam is never left empty")
   var route = List<Size>(), step = cheapest.step
+
+  spec var rest = cheapest.route
   while step is some(at) {
+    invariant leads_along(@trail, step, rest) and cheapest.route == rest + route.reversed()
+
+    spec rest = rest[..rest.size - 1]
     route.push(@trail[at].paddock)
     step = @trail[at].previous
   }

@@ -21,13 +21,3 @@ spec fn spare_feeds(farm: Farm, day: Int, at: Int) -> Int {
   if not farm.paddocks[at].has_water[day] or spare <= 0 { return 0 }
   min(spare / (farm.appetite.units * 10_000), farm.dates.size)
 }
-
-proof fn allows_the_safe_days(farm: Farm, pasture: Pasture, route: [Size], to: Size) {
-  require pasture.start == farm.start, lists_the_moves(farm, pasture.in_reach)
-  require counts_the_feeds(farm, pasture.allowance)
-  claim pasture.allows_next(route, to) == is_safe_next(farm, route, to)
-
-  if route.size < farm.dates.size and to < farm.paddocks.size {
-    prove pasture.allowed(route.size, to) == spare_feeds(farm, route.size, to)
-  }
-}
