@@ -40,6 +40,11 @@ data Draft {
 pub fn parse(text: Str) -> Farm {
   var draft = Draft {}
   for index, written in text.trim_prefix("\u{feff}").lines() {
+    // An editor may show these as the end of a line, and a comment would then hide the next one.
+    if written.trim_end().chars.any(c => c is '\r' | '\u{85}' | '\u{2028}' | '\u{2029}') {
+      fail Mistake { line: index + 1, message: "a line has to end with LF or CR LF" }
+    }
+
     words: List<Text> = written.cut('#').0.words().map(word => copy word)
     keyword = words.first() else continue
     draft.add(Line { number: index + 1, keyword: keyword.lower_ascii(), words: words[1..] })
@@ -68,11 +73,11 @@ fn Draft.add(edit self, line: Line) {
 
 fn Draft.add_paddock(edit self, line: Line) {
   name = line.rest()
-  if name.is_empty() or name.chars.any(c => c == ',' or c.is_unsafe_to_print()) {
+  key = unicode.name_key(name)
+  if key.is_empty() or name.chars.any(c => c == ',' or c.is_unsafe_to_print()) {
     fail line.mistake("a paddock needs a name, with no commas or control characters")
   }
 
-  key = unicode.name_key(name)
   if @positions.has(key) {
     fail line.mistake("there's already a paddock named \"{name}\"")
   }

@@ -49,6 +49,14 @@ test "a byte-order mark, CR LF, tabs and capitals make no difference" {
   expect parse("\u{feff}{untidy}") == parse(sample)
 }
 
+test "an unusual line ending can't hide the next line in a comment" {
+  ending = each("\r", "\u{85}", "\u{2028}", "\u{2029}")
+  expect complaint("water yes", "water yes # tank{ending}water no from 2027-02-28")
+    == "11: a line has to end with LF or CR LF"
+  expect complaint("\n", ending) == "1: a line has to end with LF or CR LF"
+  expect complaint("\n", "\r\r\n") == "accepted"
+}
+
 test "nothing that's left out is guessed" {
   for keyword in ["period", "appetite", "start"] {
     expect complaint(keyword, "#") == "the file has no {keyword} line"
@@ -89,7 +97,7 @@ test "bad names and gates are refused" {
   expect complaint(", Home", ", river flat") == "4: a gate has to join two different paddocks"
   expect complaint("paddock River Flat", "paddock HOME")
     == "12: there's already a paddock named \"HOME\""
-  for name in ["", "A, B", "A\u{1b}[2J"] {
+  for name in ["", "\u{a0}", "A, B", "A\u{1b}[2J"] {
     expect complaint("paddock Home", "paddock {name}")
       == "6: a paddock needs a name, with no commas or control characters"
   }
