@@ -118,19 +118,61 @@ fn Schedule.add<T>(edit self, take value: T, line: Line) {
 fn Schedule.is_empty<T>(self) -> Bool { @initial is none and @changes.is_empty() }
 
 // Returns the value on each of these consecutive dates, or none if the first date has no value.
-fn Schedule.daily<T: Copy>(self, dates: [time.Date]) -> List<T>? {
+fn Schedule.daily<T: Copy + Equal>(self, dates: [time.Date]) -> List<T>? {
+  proved require are_consecutive(dates)
+  claim (result is none)
+    == (@initial is none and every changed, _ in @changes { dates[0] < changed })
+  claim if result is some(values) { @gives(values, dates) }
+
   latest_earlier = @changes.keys().filter(date => date < dates[0]).max()
   var current: T? = if latest_earlier is some(date) { @changes.get(date) } else { @initial }
+  spec first = current
+  prove if latest_earlier is some(date) {
+    @changes.has(date)
+      and date < dates[0]
+      and every other, _ in @changes { not (date < other < dates[0]) }
+  } else {
+    every other, _ in @changes { dates[0] <= other }
+  }
+
+  prove if first is some(value) and not @changes.has(dates[0]) { @is_in_force(value, dates[0]) }
   var values = List<T>()
-  for date in dates {
+  for day, date in dates {
+    invariant values.size == day
+      and every done, value in values { @is_in_force(value, dates[done]) }
+    invariant current == if day == 0 { first } else { some(values[day - 1]) }
+
     if @changes.get(date) is some(value) { current = value }
+    prove if current is some(value) { @is_in_force(value, date) }
     values.push(try current)
   }
 
   values
 }
 
+spec fn Schedule.gives<T: Copy + Equal>(self, values: [T], dates: [time.Date]) -> Bool {
+  values.size == dates.size and every day, date in dates { @is_in_force(values[day], date) }
+}
+
+// Whether the value comes from the latest line that isn't dated after this day.
+spec fn Schedule.is_in_force<T: Copy + Equal>(self, value: T, date: time.Date) -> Bool {
+  (@initial == value and every changed, _ in @changes { date < changed })
+    or any latest, given in @changes {
+      latest <= date
+        and given == value
+        and every other, _ in @changes { not (latest < other <= date) }
+    }
+}
+
+spec fn are_consecutive(dates: [time.Date]) -> Bool {
+  dates.size > 0 and every day in 1..dates.size {
+    every date: time.Date { (date < dates[day]) == (date <= dates[day - 1]) }
+  }
+}
+
 fn Draft.finish(self) -> Farm {
+  proved require if @dates is some(dates) { are_consecutive(dates) }
+
   dates = @dates else fail missing("period")
   appetite = @appetite else fail missing("appetite")
   start = @start else fail missing("start")
@@ -167,6 +209,17 @@ fn Draft.gate(self, line: Line) -> Gate {
 // A paddock's own schedule replaces the default one whole. If they were merged, a default such as
 // "water yes from June" would turn on the water in a paddock that has none.
 fn Section.paddock(self, defaults: Facts, dates: [time.Date]) -> Paddock {
+  proved require are_consecutive(dates)
+
+  // Nothing is guessed. Each fact is the paddock's own if it has one, and otherwise the default.
+  claim if succeeds {
+    some(result.area) == (@facts.area else defaults.area)
+      and some(result.cover) == (@facts.cover else defaults.cover)
+      and some(result.residual) == (@facts.residual else defaults.residual)
+      and @facts.growth.or_else(defaults.growth).gives(result.growth, dates)
+      and @facts.water.or_else(defaults.water).gives(result.has_water, dates)
+  }
+
   growth = if @facts.growth.is_empty() { defaults.growth } else { @facts.growth }
   water = if @facts.water.is_empty() { defaults.water } else { @facts.water }
   Paddock {
@@ -177,6 +230,10 @@ fn Section.paddock(self, defaults: Facts, dates: [time.Date]) -> Paddock {
     growth: growth.daily(dates) else fail @lacks("growth on {dates[0]}"),
     has_water: water.daily(dates) else fail @lacks("water on {dates[0]}"),
   }
+}
+
+spec fn Schedule.or_else<T: Copy + Equal>(self, other: Schedule<T>) -> Schedule<T> {
+  if @initial is not none or @changes.size > 0 { self } else { other }
 }
 
 fn Section.lacks(self, what: Str) -> Mistake {
@@ -197,6 +254,8 @@ fn Line.undated(self) -> Text {
 }
 
 fn Line.period(self) -> List<time.Date> {
+  claim if succeeds { are_consecutive(result) }
+
   [first, "to", last] = @words else fail @mistake("expected \"period FIRST-DATE to LAST-DATE\"")
   if @date(last) < @date(first) { fail @mistake("the period ends before it begins") }
   @date(first).through(@date(last))
