@@ -37,6 +37,20 @@ fn main() -> u8 {
     }
   }
 
+  // What's reported is the search's outcome, for the farm that was read.
+  claim before search.find_plan(farm, _) {
+    any farm_file.parse(_) returned parsed { parsed == farm }
+  }
+
+  claim before report.text(reported) {
+    any search.find_plan(_, _) returned outcome { outcome == reported }
+  }
+
+  // Only a whole plan exits with 0.
+  claim if result == 0 {
+    any search.find_plan(farm, _) returned outcome { outcome.plan.stays.size == farm.dates.size }
+  }
+
   options = cli.read<Options>("graze") catch e { return cli.report(e) }
   bytes = io.reader_or_stdin(options.farm.path()).read_all() catch e {
     return complain(:bad_input, "{e}")

@@ -6,6 +6,12 @@ import ./search { Outcome }
 import ./shortage { Shortage }
 
 pub fn text(outcome: Outcome) -> Text {
+  // The last line is sure just when the search was.
+  claim if outcome.ending is :short(_, true) { result.ends_with("No safe plan is longer.\n") }
+  claim if outcome.ending is :short(_, false) {
+    result.ends_with("a longer plan may exist. A higher --effort looks harder.\n")
+  }
+
   plan = outcome.plan
   days = plan.farm.dates.size.with_noun("day", "days")
   verdict = match outcome.ending {
