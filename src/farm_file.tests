@@ -45,6 +45,7 @@ test "reads every part of a farm" {
 }
 
 test "a byte-order mark, CR LF, tabs and capitals make no difference" {
+  expect parse(sample.replace("yes", "YES").replace("no", "No")) == parse(sample)
   untidy = sample.replace("\n", "\r\n").replace(" ", "\t ").replace("water", "Water")
   expect parse("\u{feff}{untidy}") == parse(sample)
 }
@@ -112,6 +113,47 @@ test "repeated, unknown and misplaced lines are refused" {
     == "3: expected period, appetite, start, gate or paddock, but found \"area\""
 }
 
+// The sample's lines, with a dated one too, and without comments.
+fn sample_lines() -> List<Text> {
+  "{sample}\nwater yes from 2027-03-01".lines().map(line => copy line.cut('#').0.trim())
+}
+
+// Returns the number of the line that's complained of, once this one has been replaced.
+fn line_refused(number: Int, replacement: Str) -> Int? {
+  var lines = sample_lines()
+  lines[number - 1] = replacement
+  _ = parse(lines.join("\n")) catch e { return e.line }
+  none
+}
+
+test "no line may be given twice, except a gate" {
+  for index, line in sample_lines() {
+    is_harmless = line.is_empty() or line.starts_with("gate")
+    expect line_refused(index + 1, "{line}\n{line}")
+      == if is_harmless { none } else { some(index + 2) }
+  }
+}
+
+test "no word in a line is passed over" {
+  extra = each("2", "to 2027-03-09", ", Home")
+  for index, line in sample_lines() {
+    // Any words may be a paddock's name.
+    if line.starts_with("paddock") { continue }
+
+    expect line_refused(index + 1, line) is none
+    expect line_refused(index + 1, "{line} {extra}") == index + 1
+    for word in line.words() {
+      expect line_refused(index + 1, line.replace(word, "oops")) == index + 1
+    }
+  }
+}
+
+test "names ignore case beyond ASCII, wherever they're used" {
+  accented = sample.replace("paddock Home", "paddock Été").replace(", Home", ", ÉTÉ")
+  farm = parse(accented.replace("start home", "start éTÉ"))
+  expect farm.start == 0 and farm.gates == [Gate { one: 1, other: 0 }]
+}
+
 fn growth_given(lines: [Str]) -> List<Amount> {
   parse(sample.replace("growth 40", lines.join("\n"))).paddocks[0].growth
 }
@@ -165,6 +207,17 @@ test "every paddock fills in only what a paddock leaves out, wherever it's writt
   with_hill = "{sample}\npaddock Hill\ncover 9"
   expect parse("{defaults}\n{with_hill}").paddocks == parse(sample).paddocks + [hill]
   expect parse("{with_hill}\n{defaults}").paddocks == parse(sample).paddocks + [hill]
+}
+
+test "only \"every paddock\" begins the defaults, and only a paddock ends them" {
+  for heading in ["every", "every field", "every paddock but Home"] {
+    expect complaint("start home", "start home\n{heading}")
+      == "4: expected period, appetite, start, gate or paddock, but found \"every\""
+  }
+
+  bare = sample.replace("cover 2800", "").replace("cover 0", "")
+  farm = parse("{bare}\nEvery Paddock\ngate Home, River Flat\ncover 7")
+  expect farm.paddocks.map(paddock => paddock.cover) == [7, 7]
 }
 
 test "a paddock's own dates aren't patched with the defaults" {

@@ -137,6 +137,8 @@ test "bad input is refused, with no plan" with scenarios {
       == refusal("line 13: area has to be more than 0")
     expect run_command("-", input: [0xff]) == refusal("the file isn't UTF-8 text")
     expect run_command("farm --effort 0").exit_code == 2
+    expect run_command("farm --effort 1001").exit_code == 2
+    expect run_command("farm --effort 1000").exit_code == 0
     expect run_command("--help").stdout.contains("usage")
   })
 }

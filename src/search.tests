@@ -118,3 +118,12 @@ test "more work never gives a shorter plan, though a later sweep may do worse" {
     longest = days
   }
 }
+
+test "a plan that's called the longest after one sweep isn't beaten by more" {
+  farm = maze(each(0..60))
+  hasty = find_plan(farm, 0)
+  if hasty.ending is :short(_, true) {
+    var tolls = Tolls(Pasture(farm))
+    expect sweep.run(Pasture(farm), edit tolls, 64).route.size <= hasty.plan.stays.size
+  }
+}
