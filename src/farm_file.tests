@@ -179,8 +179,10 @@ test "a dated line that's unclear is refused" {
   expect complaint("water yes", "water yes\nwater no") == "12: water is given twice"
   expect complaint("water yes", "water yes from March")
     == "11: \"March\" isn't a date such as 2027-03-01"
-  expect complaint("water yes", "water no until 2027-03-01")
-    == "11: expected \"water VALUE\" or \"water VALUE from DATE\""
+  for unclear in ["water no until 2027-03-01", "water no from 2027-02-01 to 2027-02-28"] {
+    expect complaint("water yes", unclear)
+      == "11: expected \"water VALUE\" or \"water VALUE from DATE\""
+  }
 }
 
 const defaults = """
