@@ -68,18 +68,37 @@ acres. A figure is from 0 to 1000000000 with at most four decimal places, and an
 can't be 0. The arithmetic is exact.
 
 ## What's proved and what's tested
+`stet prove --list-claims` lists the claims. They're about runs that finish: it isn't proved that the
+program never crashes or runs out of memory.
+
 **Proved,** of every plan that can be built for the farm as it was read (src/plan.stet):
 - No paddock is grazed below its residual. One that ends below it has no less than it began with.
 - The herd has water every day, and moves only through gates, at most one a day.
 - Each paddock's grass is what it began with, plus what has grown, less what the herd has eaten.
 - A day is refused only if it would break one of those rules.
-- A plan is called whole only if it fills the period. Otherwise the herd can't safely go on from its
-  last day, and the shortage that's chosen is the true one, as NOTES.md defines them.
 
-**Checked on every run:** the search itself isn't proved. Its route is put through the proved rules
-a day at a time. If it were unsafe, or stopped early, the program would crash and print no plan.
+**Proved,** of the search (src/search.stet):
+- A plan is called whole, or given exit code 0, only if it fills the period. Otherwise the herd
+  can't safely go on from its last day, and the shortage that's chosen is the true one, as NOTES.md
+  defines them.
+- If the report ends with "No safe plan is longer", then none is. That's among all the plans that
+  keep the rules above, so it says nothing of walking the herd through two gates in a day.
+- The plan is as long as the route that any pass of the search returned. It isn't proved that the
+  search finds a long one, or that it's ever sure.
+- The search proposes only safe days. Each is still put through the rules on every run.
+- The work that the search is allowed is in proportion to `--effort`. That it uses it is only tested.
 
-**Only tested:** reading the farm file, printing the plan, how long a plan the search finds, and the
-words "No safe plan is longer". Hundreds of small farms are compared with a model that tries every
-route. Farms of up to 225 paddocks and three years are built around a hidden whole plan, and what's
-printed for them is replayed with exact fractions.
+**Proved,** of each paddock once its lines have been read (src/farm_file.stet):
+- Its area, cover, residual, growth and water are its own, or else those of `every paddock`. Each
+  day's growth and water come from the latest line that isn't dated after it. If any of these is
+  missing, the paddock is refused.
+
+**Only tested:**
+- Reading the lines themselves: their words, figures, dates, names and gates, which paddock each
+  belongs to, putting them together into a farm, and the complaints about them. A slip there would
+  give a safe plan for the wrong farm.
+- The rest of the report, including the table and the paddocks that a shortage names, printing it,
+  and the other exit codes. For a hundred small farms, what's printed is compared with a model.
+- How long a plan the search finds, and how few moves it has. Hundreds of small farms are compared
+  with a model that tries every route. Farms of up to 225 paddocks and three years are built around
+  a hidden whole plan, and what's printed for them is replayed with exact fractions.
