@@ -58,6 +58,12 @@ test "an unusual line ending can't hide the next line in a comment" {
   expect complaint("\n", "\r\r\n") == "accepted"
 }
 
+test "a vertical tab or a form feed can't hide a dry day" {
+  ending = each("\u{b}", "\u{c}")
+  expect complaint("water yes", "water yes # tank{ending}water no from 2027-02-28")
+    == "11: a line has to end with LF or CR LF"
+}
+
 test "nothing that's left out is guessed" {
   for keyword in ["period", "appetite", "start"] {
     expect complaint(keyword, "#") == "the file has no {keyword} line"
