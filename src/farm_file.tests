@@ -1,3 +1,5 @@
+import extra/ucd/breaks
+
 const sample = """
   period 2027-02-27 to 2027-03-01
   appetite 450.5
@@ -62,6 +64,26 @@ test "a vertical tab or a form feed can't hide a dry day" {
   ending = each("\u{b}", "\u{c}")
   expect complaint("water yes", "water yes # tank{ending}water no from 2027-02-28")
     == "11: a line has to end with LF or CR LF"
+}
+
+// Whether Unicode says that a line has to end at this character.
+fn is_line_break(c: Char) -> Bool {
+  // The end of the text counts as one such break.
+  breaks.line_segments("a{c}b").filter(segment => segment.break_kind is :mandatory).size > 1
+}
+
+test "a comment may hold any character, except one that Unicode calls a line break" {
+  var harmless = ""
+  for code in 0..=0x10ffff {
+    c = Char.of(u32(code)) else continue
+    if not is_line_break(c) {
+      harmless.push_char(c)
+    } else if c != '\n' {
+      expect complaint("by the shed", "by the{c}shed") == "6: a line has to end with LF or CR LF"
+    }
+  }
+
+  expect parse(sample.replace("by the shed", harmless)) == parse(sample)
 }
 
 test "nothing that's left out is guessed" {
