@@ -28,8 +28,8 @@
 - The herd takes each day's feed from one paddock, and cover has no ceiling.
 - The starting paddock needs no grass or water if the herd can leave it on the first morning.
 - Names and the first word of a line ignore case. A name may have spaces, but no comma or `#`.
-- Lines end with LF or CR LF. A lone CR or a Unicode line break within a line is refused, even in a
-  comment.
+- Lines end with LF or CR LF. Any other line break within a line, such as a lone CR, a vertical tab
+  or a form feed, is refused, even in a comment.
 - Dated lines may come in any order, and may lie outside the period. Two for one date are refused.
 - Covers are printed rounded down, to the most decimal places that any cover, residual or growth in
   the period has. So a printed cover is never below the printed residual.

@@ -40,8 +40,8 @@ data Draft {
 pub fn parse(text: Str) -> Farm {
   var draft = Draft {}
   for index, written in text.trim_prefix("\u{feff}").lines() {
-    // An editor may show these as the end of a line, and a comment would then hide the next one.
-    if written.trim_end().chars.any(c => c is '\r' | '\u{85}' | '\u{2028}' | '\u{2029}') {
+    // An editor may show a new line at any of these, and a comment would then hide that line.
+    if written.trim_end().chars.any(is_line_break) {
       fail Mistake { line: index + 1, message: "a line has to end with LF or CR LF" }
     }
 
@@ -52,6 +52,9 @@ pub fn parse(text: Str) -> Farm {
 
   draft.finish()
 }
+
+// All of Unicode's, which from LF to CR include the vertical tab and the form feed.
+fn is_line_break(c: Char) -> Bool { c is '\n'..='\r' | '\u{85}' | '\u{2028}' | '\u{2029}' }
 
 fn Draft.add(edit self, line: Line) {
   match line.keyword {

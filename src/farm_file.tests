@@ -53,21 +53,15 @@ test "a byte-order mark, CR LF, tabs and capitals make no difference" {
 }
 
 test "an unusual line ending can't hide the next line in a comment" {
-  ending = each("\r", "\u{85}", "\u{2028}", "\u{2029}")
+  ending = each("\r", "\u{b}", "\u{c}", "\u{85}", "\u{2028}", "\u{2029}")
   expect complaint("water yes", "water yes # tank{ending}water no from 2027-02-28")
     == "11: a line has to end with LF or CR LF"
   expect complaint("\n", ending) == "1: a line has to end with LF or CR LF"
-  expect complaint("\n", "\r\r\n") == "accepted"
+  expect complaint("\n", each("\r\r\n", "\n\u{c}\n")) == "accepted"
 }
 
-test "a vertical tab or a form feed can't hide a dry day" {
-  ending = each("\u{b}", "\u{c}")
-  expect complaint("water yes", "water yes # tank{ending}water no from 2027-02-28")
-    == "11: a line has to end with LF or CR LF"
-}
-
-// Whether Unicode says that a line has to end at this character.
-fn is_line_break(c: Char) -> Bool {
+// Asks Unicode's own tables, and not the list that the parser uses.
+fn must_end_a_line(c: Char) -> Bool {
   // The end of the text counts as one such break.
   breaks.line_segments("a{c}b").filter(segment => segment.break_kind is :mandatory).size > 1
 }
@@ -76,7 +70,7 @@ test "a comment may hold any character, except one that Unicode calls a line bre
   var harmless = ""
   for code in 0..=0x10ffff {
     c = Char.of(u32(code)) else continue
-    if not is_line_break(c) {
+    if not must_end_a_line(c) {
       harmless.push_char(c)
     } else if c != '\n' {
       expect complaint("by the shed", "by the{c}shed") == "6: a line has to end with LF or CR LF"
