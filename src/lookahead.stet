@@ -1,6 +1,7 @@
 // Looks ahead for dead ends, in ways that are quick and never rule out a route that would work.
 part proofs/lookahead
 
+import cost
 import ./pasture { Pasture }
 import ./routes { feeds_from, herd_after }
 
@@ -11,6 +12,9 @@ pub fn aim_for(edit pasture: Pasture, goal: Size) -> Bool {
   proved require pasture.is_valid()
   claim pasture.narrows(old pasture, goal)
   claim result or pasture.lasts_at_most(goal - 1)
+
+  // The search's limit doesn't count this work, so it mustn't grow with the days after the goal.
+  claim cost.steps() <= 5 * goal * steps_in_a_day(old pasture.in_reach)
 
   close_unreachable(edit pasture)
   close_dead_ends(edit pasture, goal)

@@ -94,3 +94,6 @@ proof fn one_gives_at_most(pasture: Pasture, route: [Size], at: Int, from: Int, 
 
   if from < goal { one_gives_at_most(pasture, route, at, from + 1, goal) }
 }
+
+// The work of looking at each paddock, and through each of its gates.
+spec fn steps_in_a_day(in_reach: [List<Size>]) -> Int { 1 + in_reach.sum(near => 1 + near.size) }
