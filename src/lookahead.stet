@@ -5,7 +5,7 @@ import cost
 import ./pasture { Pasture }
 import ./routes { feeds_from, herd_after }
 
-// Closes each paddock on the days when no route of at least `goal` days could use it. Returns false
+// Closes each paddock on the days up to `goal` when no route that long could use it. Returns false
 // if it's plain that there is no such route.
 pub fn aim_for(edit pasture: Pasture, goal: Size) -> Bool {
   require 1 <= goal <= pasture.days()
@@ -16,19 +16,24 @@ pub fn aim_for(edit pasture: Pasture, goal: Size) -> Bool {
   // The search's limit doesn't count this work, so it mustn't grow with the days after the goal.
   claim cost.steps() <= 5 * goal * steps_in_a_day(old pasture.in_reach)
 
-  close_unreachable(edit pasture)
+  close_unreachable(edit pasture, goal)
   close_dead_ends(edit pasture, goal)
   has_enough_feeds(pasture, goal)
 }
 
-fn close_unreachable(edit pasture: Pasture) {
+fn close_unreachable(edit pasture: Pasture, goal: Size) {
   proved require pasture.is_valid()
-  claim pasture.narrows(old pasture, 0)
+  claim pasture.narrows(old pasture, 0) and pasture.in_reach == old pasture.in_reach
+  claim cost.steps() <= goal * steps_in_a_day(pasture.in_reach)
 
-  for day in 0..pasture.days() {
+  for day in 0..goal {
     invariant pasture.narrows(old pasture, 0)
+    invariant cost.steps() <= day * steps_in_a_day(pasture.in_reach)
 
     for at in 0..pasture.paddocks() {
+      invariant cost.steps()
+        <= day * steps_in_a_day(pasture.in_reach) + steps_in_a_day(pasture.in_reach[..at])
+
       is_reached = if day == 0 {
         pasture.in_reach[at].has(pasture.start)
       } else {
@@ -45,12 +50,18 @@ fn close_unreachable(edit pasture: Pasture) {
 
 fn close_dead_ends(edit pasture: Pasture, goal: Size) {
   proved require pasture.is_valid()
-  claim pasture.narrows(old pasture, goal)
+  claim pasture.narrows(old pasture, goal) and pasture.in_reach == old pasture.in_reach
+  claim cost.steps() <= goal * steps_in_a_day(pasture.in_reach)
 
   for day in reverse 0..goal - 1 {
     invariant pasture.narrows(old pasture, goal)
+    invariant cost.steps() <= (goal - 1 - day) * steps_in_a_day(pasture.in_reach)
 
     for at in 0..pasture.paddocks() {
+      invariant cost.steps()
+        <= (goal - 2 - day) * steps_in_a_day(pasture.in_reach)
+          + steps_in_a_day(pasture.in_reach[..at])
+
       if not is_any_open_near(pasture, at, day + 1) {
         proof no_route_leaves(pasture, day, at, goal)
         close(edit pasture, day, at)
@@ -72,6 +83,7 @@ fn close(edit pasture: Pasture, day: Size, at: Size) {
 fn is_any_open_near(pasture: Pasture, at: Size, day: Size) -> Bool {
   proved require pasture.is_valid()
   claim result or is_shut_in(pasture, at, day)
+  claim cost.steps() <= pasture.in_reach[at].size
 
   pasture.in_reach[at].any(near => pasture.allowance[day][near] > 0)
 }
@@ -81,6 +93,7 @@ fn is_any_open_near(pasture: Pasture, at: Size, day: Size) -> Bool {
 fn has_enough_feeds(pasture: Pasture, goal: Size) -> Bool {
   proved require pasture.is_valid()
   claim result or pasture.lasts_at_most(goal - 1)
+  claim cost.steps() <= (goal + 2) * (1 + pasture.in_reach.size)
 
   var largest = List.filled(pasture.paddocks(), 0), open_days = List.filled(pasture.paddocks(), 0)
   for day in reverse 0..goal {
@@ -88,6 +101,8 @@ fn has_enough_feeds(pasture: Pasture, goal: Size) -> Bool {
       largest[at] == largest_allowance(pasture, at, day, goal)
         and open_days[at] == days_open(pasture, at, day, goal)
     }
+
+    invariant cost.steps() <= (goal - day + 2) * (1 + pasture.in_reach.size)
 
     var feeds = 0
     for at, allowance in pasture.allowance[day] {
