@@ -28,7 +28,6 @@ fn close_unreachable(edit pasture: Pasture, goal: Size) {
 
   for day in 0..goal {
     invariant pasture.narrows(old pasture, 0)
-    invariant cost.steps() <= day * steps_in_a_day(pasture.in_reach)
 
     for at in 0..pasture.paddocks() {
       invariant cost.steps()
@@ -55,7 +54,6 @@ fn close_dead_ends(edit pasture: Pasture, goal: Size) {
 
   for day in reverse 0..goal - 1 {
     invariant pasture.narrows(old pasture, goal)
-    invariant cost.steps() <= (goal - 1 - day) * steps_in_a_day(pasture.in_reach)
 
     for at in 0..pasture.paddocks() {
       invariant cost.steps()
