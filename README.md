@@ -32,9 +32,15 @@ water or access ran out:
     No safe plan is longer.
 
 The search gives up after a few seconds, and then says that a longer plan may exist. That's likeliest
-on a farm with few gates and almost no grass to spare. `--effort 10` searches about ten times as long.
+on a farm with few gates and almost no grass to spare, or with hundreds of paddocks over years.
+`--effort 10` allows ten times the work, which can take twenty times as long. Each unit of effort can
+need about 15 MB of memory, and the most is 1000.
+
+Whatever the effort, the planner lays out every day for every paddock, and makes one pass of the
+search. With thousands of paddocks or thousands of years, that alone can take half a minute or more.
 
 The exit code is 0 for a whole plan, 1 for a short one, 2 for bad input and 3 if output was lost.
+If a pipe's reader leaves early, it's 141.
 
 ## Describing a farm
 Start from [examples/spring.farm](examples/spring.farm). Write one fact on each line. `#` begins a
@@ -78,15 +84,16 @@ program never crashes or runs out of memory.
 - A day is refused only if it would break one of those rules.
 
 **Proved,** of the search (src/search.stet):
-- A plan is called whole, or given exit code 0, only if it fills the period. Otherwise the herd
-  can't safely go on from its last day, and the shortage that's chosen is the true one, as NOTES.md
-  defines them.
+- A plan gets exit code 0 only if it fills the period. If it doesn't fill it, the herd can't safely
+  go on from its last day, and the shortage that's chosen is the true one, as NOTES.md defines them.
+  The lines that report this, such as "Planned the whole period" and "Water ran out", are only tested.
 - If the report ends with "No safe plan is longer", then none is. That's among all the plans that
   keep the rules above, so it says nothing of walking the herd through two gates in a day.
 - The plan is as long as the route that any pass of the search returned. It isn't proved that the
   search finds a long one, or that it's ever sure.
 - The search proposes only safe days. Each is still put through the rules on every run.
 - The work that the search is allowed is in proportion to `--effort`. That it uses it is only tested.
+- The work of looking ahead for dead ends doesn't grow with the days that lie beyond the plan.
 
 **Proved,** of each paddock once its lines have been read (src/farm_file.stet):
 - Its area, cover, residual, growth and water are its own, or else those of `every paddock`. Each
@@ -102,3 +109,4 @@ program never crashes or runs out of memory.
 - How long a plan the search finds, and how few moves it has. Hundreds of small farms are compared
   with a model that tries every route. Farms of up to 225 paddocks and three years are built around
   a hidden whole plan, and what's printed for them is replayed with exact fractions.
+- That a period which ends in 9999 doesn't slow down the search as a whole.

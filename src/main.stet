@@ -13,7 +13,7 @@ type Effort = Int where 1 <= it <= 1000
 // Plans a herd's daily moves between paddocks.
 data Options {
   farm: cli.FileOrDash,  // the farm's description, or - for standard input
-  effort: Effort = 1,    // search about N times as long before settling for a short plan
+  effort: Effort = 1,    // do N times as much work before settling for a short plan
 }
 
 Options is cli.Cli { farm as "FARM", effort as "--effort N" }
