@@ -223,6 +223,19 @@ fn Section.paddock(self, defaults: Facts, dates: [time.Date]) -> Paddock {
       and @facts.water.or_else(defaults.water).gives(result.has_water, dates)
   }
 
+  // While the farm's water is shut off, a paddock has water only if it has said so since.
+  claim if succeeds {
+    every day, date in dates {
+      every began, _ in defaults.water.changes {
+        if result.has_water[day] and is_off_since(defaults.water, began, date) {
+          any said, is_on in @facts.water.changes {
+            is_on and began <= said and @facts.water.is_latest(said, date)
+          }
+        }
+      }
+    }
+  }
+
   growth = if @facts.growth.is_empty() { defaults.growth } else { @facts.growth }
   water = if @facts.water.is_empty() { defaults.water } else { @facts.water }
   Paddock {
@@ -237,6 +250,20 @@ fn Section.paddock(self, defaults: Facts, dates: [time.Date]) -> Paddock {
 
 spec fn Schedule.or_else<T: Copy + Equal>(self, other: Schedule<T>) -> Schedule<T> {
   if @initial is not none or @changes.size > 0 { self } else { other }
+}
+
+// Whether a line has this date, and is the one in force on that day.
+spec fn Schedule.is_latest<T: Copy + Equal>(self, since: time.Date, date: time.Date) -> Bool {
+  @changes.has(since)
+    and since <= date
+    and every other, _ in @changes { not (since < other <= date) }
+}
+
+// Whether the water was shut off on the first date, and hasn't been turned on again by the second.
+spec fn is_off_since(water: Schedule<Bool>, began: time.Date, date: time.Date) -> Bool {
+  water.changes.has(began) and began <= date and every changed, is_on in water.changes {
+    if began <= changed <= date { not is_on }
+  }
 }
 
 fn Section.lacks(self, what: Str) -> Mistake {

@@ -1,3 +1,4 @@
+import random
 import extra/ucd/breaks
 
 const sample = """
@@ -247,4 +248,84 @@ test "only \"every paddock\" begins the defaults, and only a paddock ends them" 
 test "a paddock's own dates aren't patched with the defaults" {
   expect complaint("water no", "water no from 2027-03-01\n{defaults}")
     == "12: paddock \"River Flat\" has no line for water on 2027-02-27"
+}
+
+// A model of water lines, written from the rule's words. Day 0 stands for a line with no date.
+data WaterLine { day: Int, is_on: Bool }
+
+const march_days = [3, 4, 5]  // The period, which leaves room for lines before and after it.
+
+fn draw_water_lines(edit rng: random.Rng) -> List<WaterLine> {
+  var lines = List<WaterLine>()
+  for day in 0..=6 {
+    if rng.chance(if day == 0 { 0.7 } else { 0.25 }) {
+      lines.push(WaterLine { day, is_on: rng.chance(0.5) })
+    }
+  }
+
+  rng.shuffle(edit lines)
+  lines
+}
+
+fn water_text(lines: [WaterLine]) -> List<Text> {
+  lines.map(line => {
+    from = if line.day == 0 { "" } else { " from 2027-03-0{line.day}" }
+    "water {if line.is_on { "yes" } else { "no" }}{from}"
+  })
+}
+
+fn line_in_force(lines: [WaterLine], day: Int) -> WaterLine? {
+  lines.filter(line => line.day <= day).max_by(line => line.day)
+}
+
+// Returns the paddock's water on each day, or else fails with words that its complaint must have.
+fn modeled_water(name: Str, heading: Int, own: [WaterLine], farm: [WaterLine]) -> List<Bool> {
+  water = march_days.map(day => {
+    line = line_in_force(if own.is_empty() { farm } else { own }, day)
+      else fail Mistake { line: heading, message: "paddock \"{name}\" has no line for water" }
+    line.is_on
+  })
+
+  for day in march_days {
+    general = line_in_force(farm, day) else continue
+    particular = line_in_force(own, day) else continue
+    if not general.is_on and particular.is_on and particular.day < general.day {
+      fail Mistake { line: heading, message: "from 2027-03-0{general.day}, but paddock \"{name}\"" }
+    }
+  }
+
+  water
+}
+
+test "a file is refused just when its water lines leave a day in doubt" {
+  var rng = random.new(1), accepted = 0, unsettled = 0
+  for _ in 0..20_000 {
+    farm = draw_water_lines(edit rng)
+    general = ["every paddock\narea 1\ncover 1\nresidual 1\ngrowth 1"] + water_text(farm)
+    var lines: List<Text> = ["period 2027-03-03 to 2027-03-05", "appetite 1", "start A"]
+    var expected = List<List<Bool>>(), first_mistake: Mistake? = none
+    for name in ["B", "A"] {
+      own = draw_water_lines(edit rng)
+      heading = lines.size + 1
+      lines += ["paddock {name}"] + water_text(own)
+      expected.push(modeled_water(name, heading, own, farm) catch e {
+        first_mistake = first_mistake else e
+        continue
+      })
+    }
+
+    parsed = parse((lines + general).join("\n")) catch e {
+      expect first_mistake is some(mistake)
+        and e.line == mistake.line
+        and e.message.contains(mistake.message)
+      if e.message.contains("shut off") { unsettled += 1 }
+      continue
+    }
+
+    expect first_mistake is none
+    expect parsed.paddocks.map(paddock => paddock.has_water) == expected
+    accepted += 1
+  }
+
+  expect accepted > 2000 and unsettled > 2000
 }
