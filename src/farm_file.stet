@@ -1,4 +1,6 @@
 // Reads the farmer's description of a farm. README.md describes the format.
+part proofs/farm_file
+
 import time
 import unicode
 import ./farm { Amount, Farm, Figure, Gate, Paddock, PositiveAmount }
@@ -238,7 +240,7 @@ fn Section.paddock(self, defaults: Facts, dates: [time.Date]) -> Paddock {
 
   growth = if @facts.growth.is_empty() { defaults.growth } else { @facts.growth }
   water = if @facts.water.is_empty() { defaults.water } else { @facts.water }
-  Paddock {
+  paddock = Paddock {
     name: @heading.rest(),
     area: @facts.area else defaults.area else fail @lacks("area"),
     cover: @facts.cover else defaults.cover else fail @lacks("cover"),
@@ -246,6 +248,103 @@ fn Section.paddock(self, defaults: Facts, dates: [time.Date]) -> Paddock {
     growth: growth.daily(dates) else fail @lacks("growth on {dates[0]}"),
     has_water: water.daily(dates) else fail @lacks("water on {dates[0]}"),
   }
+
+  if overridden_shut_off(defaults.water, @facts.water, paddock.has_water, dates) is some(date) {
+    fail @heading.mistake(
+      "the farm's water is shut off from {date}, but paddock \"{paddock.name}\" may have a supply "
+        + "of its own. Write \"water yes from {date}\" or \"water no from {date}\" under that "
+        + "paddock to settle it"
+    )
+  }
+
+  prove every day, date in dates {
+    every began, _ in defaults.water.changes {
+      if paddock.has_water[day] and is_off_since(defaults.water, began, date) {
+        any said, is_on in @facts.water.changes {
+          is_on and began <= said and @facts.water.is_latest(said, date)
+        }
+      }
+    }
+  } by {
+    wet_only_if_said(@facts.water, defaults.water, began, date)
+  }
+
+  paddock
+}
+
+// Returns the date of the farm's earliest shut-off that an older "water yes" of the paddock's own
+// would override, on any of these days.
+fn overridden_shut_off(
+  farm: Schedule<Bool>,
+  own: Schedule<Bool>,
+  has_water: [Bool],
+  dates: [time.Date],
+) -> time.Date? {
+  proved require are_consecutive(dates), own.or_else(farm).gives(has_water, dates)
+  claim if result is some(began) {
+    any date in dates { overrides(own, farm, began, date) }
+  }
+
+  claim every date in dates {
+    every began, _ in farm.changes {
+      if overrides(own, farm, began, date) { result is some(earliest) and earliest <= began }
+    }
+  }
+
+  if own.is_empty() or farm.changes.is_empty() { return none }
+
+  prove every first in 0..dates.size {
+    every last in first..dates.size { dates[first] <= dates[last] }
+  } by {
+    dates_rise(dates, first, last)
+  }
+
+  latest = farm.changes.keys().filter(date => date <= dates[0]).max()
+  prove every began, _ in farm.changes { farm.is_latest(began, dates[0]) == (latest == began) }
+  if latest is some(began) {
+    proof overrides_if_wet(own, farm, began, dates[0], has_water[0])
+    if has_water[0]
+        and farm.changes.get(began) == false
+        and not own.changes.any((date, _) => began <= date <= dates[0]) {
+      prove overrides(own, farm, began, dates[0])
+      return began
+    }
+  }
+
+  prove every began, _ in farm.changes { not overrides(own, farm, began, dates[0]) }
+
+  // After the first day, an override can only begin on the day of its shut-off.
+  for day, date in dates {
+    invariant every done in 0..day {
+      every began, _ in farm.changes { not overrides(own, farm, began, dates[done]) }
+    }
+
+    proof overrides_if_wet(own, farm, date, date, has_water[day])
+    if has_water[day] and farm.changes.get(date) == false and not own.changes.has(date) {
+      prove overrides(own, farm, date, date)
+      return date
+    }
+
+    prove every began, _ in farm.changes { not overrides(own, farm, began, date) } by {
+      overrides_from_the_start(own, farm, began, dates[max(day - 1, 0)], date)
+    }
+  }
+
+  none
+}
+
+// Whether on this day the farm's line in force is "water no from" `began`, and the paddock's own is
+// a "water yes" with no date or an earlier one.
+spec fn overrides(
+  own: Schedule<Bool>,
+  farm: Schedule<Bool>,
+  began: time.Date,
+  date: time.Date,
+) -> Bool {
+  farm.is_latest(began, date)
+    and farm.changes.get(began) == false
+    and own.is_in_force(true, date)
+    and every said, _ in own.changes { not (began <= said <= date) }
 }
 
 spec fn Schedule.or_else<T: Copy + Equal>(self, other: Schedule<T>) -> Schedule<T> {
