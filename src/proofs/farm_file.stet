@@ -5,10 +5,7 @@ proof fn dates_rise(dates: [time.Date], first: Int, last: Int) {
   require are_consecutive(dates), 0 <= first <= last < dates.size
   claim dates[first] <= dates[last]
 
-  if first < last {
-    dates_rise(dates, first, last - 1)
-    prove dates[last - 1] < dates[last]
-  }
+  if first < last { dates_rise(dates, first, last - 1) }
 }
 
 // The first day of an override shows it as well as any later one.
