@@ -171,6 +171,50 @@ test "no word in a line is passed over" {
   }
 }
 
+// Every way to end a line with up to four of these.
+fn line_endings() -> List<Text> {
+  var endings: List<Text> = [""]
+  for _ in 0..4 {
+    endings =
+      [""] + endings.flat_map(ending => ["#", " ", "\t", "\u{a0}", "2"].map(c => "{ending}{c}"))
+  }
+
+  endings
+}
+
+test "no word of a name is taken for a comment, and other lines' comments are left alone" {
+  is_shouted = each(false, true)
+  endings = line_endings()
+  for index, line in sample_lines() {
+    has_a_name = line.cut(' ').0 is "paddock" | "start" | "gate"
+    for ending in endings {
+      written = "{if is_shouted { line.upper_ascii() } else { line }}{ending}"
+      word = written.words().first_where(word => word.has('#')) else continue
+      var lines = sample_lines()
+      lines[index] = written
+      if has_a_name and word != "#" {
+        expect reading(lines).starts_with("{index + 1}: a name can't hold")
+      } else {
+        with_comment = reading(lines)
+        lines[index] = written.cut('#').0
+        expect with_comment == reading(lines)
+      }
+    }
+  }
+}
+
+// Returns the farm that these lines describe, or the complaint about them.
+fn reading(lines: [Text]) -> Text {
+  farm = parse(lines.join("\n")) catch e { return "{e.line else 0}: {e.message}" }
+  "{farm}"
+}
+
+test "a # that stands alone begins a comment, however the line ends" {
+  ending = each(" 1\n", "\n", "\r\n", "\r\r\n", "\u{c}\n")
+  expect parse(sample.replace("# by the shed\n", "#{ending}")) == parse(sample)
+  expect parse("{sample.replace("start home", "")}\nstart home #") == parse(sample)
+}
+
 test "names ignore case beyond ASCII, wherever they're used" {
   accented = sample.replace("paddock Home", "paddock Été").replace(", Home", ", ÉTÉ")
   farm = parse(accented.replace("start home", "start éTÉ"))
