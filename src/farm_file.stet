@@ -47,9 +47,19 @@ pub fn parse(text: Str) -> Farm {
       fail Mistake { line: index + 1, message: "a line has to end with LF or CR LF" }
     }
 
-    words: List<Text> = written.cut('#').0.words().map(word => copy word)
+    (content, comment) = written.cut('#')
+    words: List<Text> = content.words().map(word => copy word)
     keyword = words.first() else continue
-    draft.add(Line { number: index + 1, keyword: keyword.lower_ascii(), words: words[1..] })
+    line = Line { number: index + 1, keyword: keyword.lower_ascii(), words: words[1..] }
+    if line.keyword is "paddock" | "start" | "gate"
+        and comment is some(after)
+        and not is_set_apart(content, after) {
+      fail line.mistake(
+        "a name can't hold \"#\". For a comment, put a space before and after the \"#\""
+      )
+    }
+
+    draft.add(line)
   }
 
   draft.finish()
@@ -57,6 +67,12 @@ pub fn parse(text: Str) -> Farm {
 
 // All of Unicode's, which from LF to CR include the vertical tab and the form feed.
 fn is_line_break(c: Char) -> Bool { c is '\n'..='\r' | '\u{85}' | '\u{2028}' | '\u{2029}' }
+
+// Whether the # between these two is a word by itself. In "Lot #1", it may be part of the name.
+fn is_set_apart(before: Str, after: Str) -> Bool {
+  (before.ends_with(" ") or before.ends_with("\t"))
+    and (after.starts_with(" ") or after.starts_with("\t") or after.trim_end().is_empty())
+}
 
 fn Draft.add(edit self, line: Line) {
   match line.keyword {
