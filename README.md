@@ -46,6 +46,10 @@ If a pipe's reader leaves early, it's 141.
 Start from [examples/spring.farm](examples/spring.farm). Write one fact on each line. `#` begins a
 comment, and indentation is optional.
 
+A name can't hold `#`. So on a `paddock`, `start` or `gate` line, the first `#` needs a space or a tab
+before it, and a space, a tab or the end of the line after it. `paddock Lot #1` is refused, but
+`paddock Lot # 1` is a paddock named "Lot", with a comment.
+
 | Line | Meaning |
 |-|-|
 | `period 2027-03-01 to 2027-03-12` | The days to plan, including both of these |
@@ -68,6 +72,12 @@ Each paddock needs all five of these, from its own lines or from `every paddock`
 To change growth or water by date, add lines such as `growth 30 from 2027-03-08` and
 `water no from 2027-03-06`. Each holds until the next date that's given. A paddock with any growth
 line of its own uses none from `every paddock`, and the same goes for water.
+
+A dated `water no` under `every paddock` shuts off the whole farm's water. The file is refused if, on
+any day of the period, that line is in force and so is a paddock's own `water yes` with no date or an
+earlier one. To settle it, write `water yes from` or `water no from` the shut-off's date under that
+paddock. That holds until the paddock's own next date, even if the farm's water comes back sooner.
+An undated `water no` under `every paddock` is only a default.
 
 Use one unit of weight and one of area throughout, such as kilograms and hectares or pounds and
 acres. A figure is from 0 to 1000000000 with at most four decimal places, and an area or an appetite
@@ -99,11 +109,16 @@ program never crashes or runs out of memory.
 - Its area, cover, residual, growth and water are its own, or else those of `every paddock`. Each
   day's growth and water come from the latest line that isn't dated after it. If any of these is
   missing, the paddock is refused.
+- While the farm's water is shut off from a date, the paddock is dry, unless its own line in force is
+  a `water yes` of that date or later.
+- The check for an unsettled shut-off finds the paddock's earliest, and finds none if there is none.
+  The complaint, and that a settled paddock is then accepted, are only tested.
 
 **Only tested:**
-- Reading the lines themselves: their words, figures, dates, names and gates, which paddock each
-  belongs to, putting them together into a farm, and the complaints about them. A slip there would
-  give a safe plan for the wrong farm.
+- Reading the lines themselves: their words, figures, dates, names, comments and gates, which
+  paddock each belongs to, putting them together into a farm, and the complaints about them. A slip
+  there would give a safe plan for the wrong farm. For 20,000 drawn files, the water on each day, or
+  the paddock and date that are complained of, is compared with a model.
 - The rest of the report, including the table and the paddocks that a shortage names, printing it,
   and the other exit codes. For a hundred small farms, what's printed is compared with a model.
 - How long a plan the search finds, and how few moves it has. Hundreds of small farms are compared
