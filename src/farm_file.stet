@@ -241,17 +241,8 @@ fn Section.paddock(self, defaults: Facts, dates: [time.Date]) -> Paddock {
       and @facts.water.or_else(defaults.water).gives(result.has_water, dates)
   }
 
-  // While the farm's water is shut off, a paddock has water only if it has said so since.
   claim if succeeds {
-    every day, date in dates {
-      every began, _ in defaults.water.changes {
-        if result.has_water[day] and is_off_since(defaults.water, began, date) {
-          any said, is_on in @facts.water.changes {
-            is_on and began <= said and @facts.water.is_latest(said, date)
-          }
-        }
-      }
-    }
+    heeds_shut_offs(@facts.water, defaults.water, result.has_water, dates)
   }
 
   growth = if @facts.growth.is_empty() { defaults.growth } else { @facts.growth }
@@ -265,7 +256,7 @@ fn Section.paddock(self, defaults: Facts, dates: [time.Date]) -> Paddock {
     has_water: water.daily(dates) else fail @lacks("water on {dates[0]}"),
   }
 
-  if overridden_shut_off(defaults.water, @facts.water, paddock.has_water, dates) is some(date) {
+  if overridden_shut_off(@facts.water, defaults.water, paddock.has_water, dates) is some(date) {
     fail @heading.mistake(
       "the farm's water is shut off from {date}, but paddock \"{paddock.name}\" may have a supply "
         + "of its own. Write \"water yes from {date}\" or \"water no from {date}\" under that "
@@ -273,26 +264,15 @@ fn Section.paddock(self, defaults: Facts, dates: [time.Date]) -> Paddock {
     )
   }
 
-  prove every day, date in dates {
-    every began, _ in defaults.water.changes {
-      if paddock.has_water[day] and is_off_since(defaults.water, began, date) {
-        any said, is_on in @facts.water.changes {
-          is_on and began <= said and @facts.water.is_latest(said, date)
-        }
-      }
-    }
-  } by {
-    wet_only_if_said(@facts.water, defaults.water, began, date)
-  }
-
+  proof heeded_if_not_overridden(@facts.water, defaults.water, paddock.has_water, dates)
   paddock
 }
 
 // Returns the date of the farm's earliest shut-off that an older "water yes" of the paddock's own
 // would override, on any of these days.
 fn overridden_shut_off(
-  farm: Schedule<Bool>,
   own: Schedule<Bool>,
+  farm: Schedule<Bool>,
   has_water: [Bool],
   dates: [time.Date],
 ) -> time.Date? {
@@ -372,6 +352,22 @@ spec fn Schedule.is_latest<T: Copy + Equal>(self, since: time.Date, date: time.D
   @changes.has(since)
     and since <= date
     and every other, _ in @changes { not (since < other <= date) }
+}
+
+// While the farm's water is shut off, a paddock has water only if it has said so since.
+spec fn heeds_shut_offs(
+  own: Schedule<Bool>,
+  farm: Schedule<Bool>,
+  has_water: [Bool],
+  dates: [time.Date],
+) -> Bool {
+  has_water.size == dates.size and every day, date in dates {
+    every began, _ in farm.changes {
+      if has_water[day] and is_off_since(farm, began, date) {
+        any said, is_on in own.changes { is_on and began <= said and own.is_latest(said, date) }
+      }
+    }
+  }
 }
 
 // Whether the water was shut off on the first date, and hasn't been turned on again by the second.

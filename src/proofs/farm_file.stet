@@ -50,17 +50,26 @@ proof fn latest_shut_off(farm: Schedule<Bool>, began: time.Date, date: time.Date
   }
 }
 
-proof fn wet_only_if_said(
+proof fn heeded_if_not_overridden(
   own: Schedule<Bool>,
   farm: Schedule<Bool>,
-  began: time.Date,
-  date: time.Date,
+  has_water: [Bool],
+  dates: [time.Date],
 ) {
-  claim if own.or_else(farm).is_in_force(true, date)
-      and is_off_since(farm, began, date)
-      and (every latest, _ in farm.changes { not overrides(own, farm, latest, date) }) {
-    any said, is_on in own.changes { is_on and began <= said and own.is_latest(said, date) }
+  require own.or_else(farm).gives(has_water, dates)
+  require every date in dates {
+    every began, _ in farm.changes { not overrides(own, farm, began, date) }
   }
 
-  latest_shut_off(farm, began, date)
+  claim heeds_shut_offs(own, farm, has_water, dates)
+
+  prove every day, date in dates {
+    every began, _ in farm.changes {
+      if has_water[day] and is_off_since(farm, began, date) {
+        any said, is_on in own.changes { is_on and began <= said and own.is_latest(said, date) }
+      }
+    }
+  } by {
+    latest_shut_off(farm, began, date)
+  }
 }
