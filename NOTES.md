@@ -6,26 +6,38 @@ None.
 ## Rules that must always hold
 1. No paddock is ever grazed below its residual.
 2. The herd has water wherever it stays, every day.
-3. The herd moves only through a gate that joins the two paddocks.
+3. Every walk that's printed can be followed gate by gate from where the herd was, within my limit.
+   The herd never enters or stays in a closed place, and never stays in a lane.
 4. The covers in a plan add up: each day, cover rises by growth and falls by what the herd eats,
    spread over the paddock's area.
 5. A plan never stops while the herd could safely go on for another day, and a short plan says
    truly whether grass, water or access ran out.
-6. I'm told that no longer plan exists only if none does.
+6. I'm told that no safe plan is longer only if none is, counting every walk that's allowed.
 7. A mistake or a gap in my farm file is pointed out, and never filled with a guess.
 8. After I've shut off the whole farm's water from a date, the herd is never planned into a paddock
    while that lasts, unless the paddock's own line, of that date or later, says that it has water.
+9. A file with no `walk`, `lane` or `closed` line gets exactly the plan that it got before there were
+   such lines, about as fast.
 
 ## Other rules that a user would notice
-- For now, the herd goes through at most one gate a day, and grazes where it arrives. So a lane with
-  no grass blocks the herd.
+- Each morning the herd stays, or walks to one paddock through at most `walk` gates. It may pass
+  through lanes and through dry or bare paddocks, and may leave a paddock that's closed that day.
+- Of the open ways within the limit, the one that's printed passes through the fewest paddocks, then
+  the fewest gates, and then the place that's earlier in the file, where they first differ.
+- Among equally long plans, few moves are favored, and then short walks. A walk's length is the
+  number of gates on the way that's printed.
+- `walk` is written in digits alone, so `walk 4.0` is refused. A lane with no `walk` is a gap in the
+  whole file, so that complaint has no line number.
 - A day's feed comes from one paddock. So one that can't spare a whole day's feed isn't grazed.
 - A day's growth counts toward that day's feed. The residual is compared with the cover at the end
   of the day, and may be met exactly. Negative growth is refused.
 - A paddock with any growth line of its own uses none from `every paddock`.
-- What ran out is judged over the whole farm, even paddocks that the herd can't reach, on the first
-  day that the plan doesn't fill. It's grass if no paddock can spare a day's feed, water if all those
-  that can are dry, and access if one has both but no gate joins it to the herd's paddock.
+- What ran out is judged over the whole farm, even paddocks that are closed or out of reach, on the
+  first day that the plan doesn't fill. It's grass if no paddock can spare a day's feed, water if all
+  those that can are dry, and access if some have both but each is closed or has no open way within
+  the limit. Lanes never count.
+- Any `walk`, `lane` or `closed` line brings the wording "No open way of at most…", even `walk 1` or
+  a closure outside the period. The largest limit reads "1000 gates", with no comma.
 - The complaint about a farm-wide shut-off is for the first paddock in the file that leaves one
   unsettled. It gives the line of that paddock's heading, and its earliest such shut-off.
 - The same file and the same `--effort` always give the same plan.
