@@ -1,6 +1,7 @@
 // The farm, as the planner sees it. Days are counted from 0, and a paddock is known by its position
 // in the farm's list.
 import time
+import ./routes { is_closed }
 
 // Every figure is exact, so rounding never decides whether a paddock may be grazed. The limit is
 // far beyond any farm, and keeps the weight of a paddock's grass within an i128.
@@ -25,15 +26,36 @@ pub fn Gate.joins(self, a: Size, b: Size) -> Bool {
   (@one == a and @other == b) or (@one == b and @other == a)
 }
 
+// Both dates are included.
+pub data Span { first: time.Date, last: time.Date }
+
+// `span` is none if the place is closed every day.
+pub data Closure { place: Size, span: Span? }
+
 pub data Farm {
   dates: List<time.Date>,
   appetite: PositiveAmount,
   start: Size,  // where the herd is on the evening before the first day
   paddocks: List<Paddock>,
   gates: List<Gate>,
+  closures: List<Closure>,
 }
   where start < paddocks.size,
     every paddock in paddocks {
       paddock.growth.size == dates.size and paddock.has_water.size == dates.size
     },
     every gate in gates { gate.one < paddocks.size and gate.other < paddocks.size }
+
+// Returns the places that the herd may not enter or stay in on this day.
+pub fn Farm.closed_on(self, day: Size) -> Set<Size> {
+  require day < @dates.size
+  claim every place: Size { result.has(place) == is_closed(self, day, place) }
+
+  var closed = Set<Size>()
+  for closure in @closures {
+    if closure.span is some(span) and not (span.first <= @dates[day] <= span.last) { continue }
+    closed.add(closure.place)
+  }
+
+  closed
+}

@@ -3,7 +3,7 @@ part proofs/farm_file
 
 import time
 import unicode
-import ./farm { Amount, Farm, Figure, Gate, Paddock, PositiveAmount }
+import ./farm { Amount, Closure, Farm, Figure, Gate, Paddock, PositiveAmount, Span }
 
 // `line` is none if the mistake is that something was left out of the whole file.
 pub data Mistake { line: Int?, message: Text }
@@ -24,7 +24,7 @@ data Facts {
   water: Schedule<Bool> = Schedule {},
 }
 
-data Section { heading: Line, facts: Facts = Facts {} }
+data Section { heading: Line, facts: Facts = Facts {}, closures: List<Span?> = [] }
 
 // What has been said so far in the whole file. The lines that name paddocks are kept until the end,
 // so that they can come before those paddocks.
@@ -82,6 +82,7 @@ fn Draft.add(edit self, line: Line) {
     "gate" => @gates.push(line)
     "paddock" => @add_paddock(line)
     "every" if line.rest().lower_ascii() == "paddock" => @is_in_defaults = true
+    "closed" => @add_closure(line)
     _ if @is_in_defaults => @defaults.add(line)
     else => {
       edit section = @sections.last() else fail line.mistake(
@@ -106,6 +107,14 @@ fn Draft.add_paddock(edit self, line: Line) {
   @positions[key] = @sections.size
   @sections.push(Section { heading: line })
   @is_in_defaults = false
+}
+
+fn Draft.add_closure(edit self, line: Line) {
+  if @is_in_defaults or @sections.is_empty() {
+    fail line.mistake("closed has to be under one paddock")
+  }
+
+  @sections[@sections.size - 1].closures.push(line.closure())
 }
 
 fn Facts.add(edit self, line: Line) {
@@ -203,7 +212,17 @@ fn Draft.finish(self) -> Farm {
     start: @position(start.rest(), start),
     paddocks: @sections.map(section => section.paddock(@defaults, dates)),
     gates: @gates.map(line => @gate(line)),
+    closures: @closures(),
   }
+}
+
+fn Draft.closures(self) -> List<Closure> {
+  var closures = List<Closure>()
+  for place, section in @sections {
+    for span in section.closures { closures.push(Closure { place, span }) }
+  }
+
+  closures
 }
 
 fn missing(keyword: Str) -> Mistake {
@@ -400,6 +419,17 @@ fn Line.period(self) -> List<time.Date> {
   [first, "to", last] = @words else fail @mistake("expected \"period FIRST-DATE to LAST-DATE\"")
   if @date(last) < @date(first) { fail @mistake("the period ends before it begins") }
   @date(first).through(@date(last))
+}
+
+// Returns none for a closure of every day.
+fn Line.closure(self) -> Span? {
+  if @words.is_empty() { return none }
+
+  [first, "to", last] =
+    @words else fail @mistake("expected \"closed\" or \"closed FIRST-DATE to LAST-DATE\"")
+  span = Span { first: @date(first), last: @date(last) }
+  if span.last < span.first { fail @mistake("the closure ends before it begins") }
+  span
 }
 
 fn Line.date(self, text: Str) -> time.Date {

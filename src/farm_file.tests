@@ -373,3 +373,47 @@ test "a file is refused just when its water lines leave a day in doubt" {
 
   expect accepted > 2000 and unsettled > 2000
 }
+
+// Returns the days of the sample's period on which Home is closed by these lines.
+fn days_closed(lines: [Str]) -> List<Int> {
+  farm = parse(sample.replace("water yes", "water yes\n{lines.join("\n")}"))
+  for day in 0..3 { expect not farm.closed_on(day).has(1) }
+  [0, 1, 2].filter(day => farm.closed_on(day).has(0))
+}
+
+test "a closure includes both its dates, and may overlap others or lie outside the period" {
+  expect days_closed([]) == []
+  expect days_closed(["Closed # for hay"]) == [0, 1, 2]
+  expect days_closed(["closed 2027-02-28 to 2027-02-28"]) == [1]
+  expect days_closed(["closed 2027-03-01 to 9999-12-31", "closed 1999-01-01 to 2027-02-27"])
+    == [0, 2]
+  expect days_closed(["closed 2027-02-27 to 2027-03-01", "closed 2027-02-28 to 2027-02-28"])
+    == [0, 1, 2]
+  expect days_closed(["closed 2027-03-02 to 2027-03-09", "closed 2027-02-01 to 2027-02-26"]) == []
+  expect days_closed(["closed", "closed", "closed 2027-02-28 to 2027-02-28"]) == [0, 1, 2]
+}
+
+test "a closure that's unclear or misplaced is refused" {
+  for unclear in [
+    "yes",
+    "2027-03-01",
+    "from 2027-03-01",
+    "2027-03-01 to",
+    "2027-03-01 - 2027-03-02",
+  ] {
+    expect complaint("cover 0", "closed {unclear}")
+      == "14: expected \"closed\" or \"closed FIRST-DATE to LAST-DATE\""
+  }
+
+  expect complaint("cover 0", "closed 2027-03-01 to May")
+    == "14: \"May\" isn't a date such as 2027-03-01"
+  expect complaint("cover 0", "closed 2027-03-02 to 2027-03-01")
+    == "14: the closure ends before it begins"
+  misplaced = "closed has to be under one paddock"
+  expect complaint("start home", "closed") == "3: {misplaced}"
+  expect complaint("water no", "water no\nevery paddock\nclosed") == "19: {misplaced}"
+}
+
+test "a closed paddock still needs its five facts" {
+  expect complaint("cover 0", "closed") == "12: paddock \"River Flat\" has no line for cover"
+}

@@ -350,3 +350,50 @@ test "a comment needs space around its # only after a name" with scenarios {
     }
   })
 }
+
+// The ticket's farms all share these facts, so a cover of 1600 holds one feed.
+fn farm_until(last_day: Int, lines: Str) -> Text {
+  """
+    period 2027-03-01 to 2027-03-0{last_day}
+    appetite 100
+    start Home
+    every paddock
+      area 1
+      residual 1500
+      growth 0
+      water yes
+    {lines}
+    """
+}
+
+test "the herd leaves a closed starting paddock, and can't come back" with scenarios {
+  farm = farm_until(3, """
+    gate Home, Ridge
+    paddock Home
+      cover 2000
+      closed 2027-03-01 to 2027-03-03
+    paddock Ridge
+      cover 1600
+    """)
+  with_tool(() => {
+    expect run_command("-", input: farm) == CommandResult {
+      exit_code: 1,
+      stdout: """
+        Date        Paddock  Move       Cover before  Cover after  Residual
+        2027-03-01  Ridge    from Home          1600         1500      1500
+
+        Planned only 1 of 3 days. Access ran out on 2027-03-02.
+        No open way of at most 1 gate leads from Ridge to a paddock that has both grass and water that day: Home (closed).
+        No safe plan is longer.
+
+        """,
+    }
+  })
+}
+
+test "a closed paddock counts when water runs out, and isn't marked there" with scenarios {
+  farm = farm_until(1, "paddock Home\ncover 1500\npaddock Hay\ncover 4000\nwater no\nclosed")
+  with_tool(() => {
+    expect run_command("-", input: farm).stdout.contains("are dry that day: Hay.\n")
+  })
+}

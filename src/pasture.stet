@@ -4,7 +4,9 @@ part proofs/pasture
 
 import ./farm { Farm }
 import ./plan { one_feed, weigh }
-import ./routes { feeds_from, herd_after, is_one_move, is_safe_next, is_safe_route, spare_grass }
+import ./routes {
+  feeds_from, herd_after, is_closed, is_one_move, is_safe_next, is_safe_route, spare_grass,
+}
 
 pub type Feeds = u32
 
@@ -15,7 +17,7 @@ pub data Pasture {
   in_reach: List<List<Size>>,
 
   // The herd may graze a paddock on a day if it has so far taken fewer feeds from it than
-  // `allowance[day][paddock]`. That's 0 on a day when the paddock is dry.
+  // `allowance[day][paddock]`. That's 0 on a day when the paddock is dry or closed.
   allowance: List<List<Feeds>>,
 }
 
@@ -80,7 +82,9 @@ pub fn Pasture.new(farm: Farm) -> Pasture {
 
   claim every route: List<Size> { result.allows(route) == is_safe_route(farm, route) }
 
-  Pasture { start: farm.start, in_reach: reach(farm), allowance: allowances(farm) }
+  var allowance = allowances(farm)
+  keep_out_of_closed(edit allowance, farm)
+  Pasture { start: farm.start, in_reach: reach(farm), allowance }
 }
 
 fn reach(farm: Farm) -> List<List<Size>> {
@@ -135,6 +139,12 @@ fn allowances(farm: Farm) -> List<List<Feeds>> {
   }
 
   allowance
+}
+
+fn keep_out_of_closed(edit allowance: List<List<Feeds>>, farm: Farm) {
+  for day, edit row in allowance {
+    for place in farm.closed_on(day) { row[place] = 0 }
+  }
 }
 
 pub fn Pasture.days(self) -> Size { @allowance.size }

@@ -1,6 +1,6 @@
 // The grazing rules. A Plan can only be built here, a day at a time, and can never break them.
 import ./farm { Farm, Figure, Paddock }
-import ./routes { feeds_from, is_one_move, is_safe_next, is_safe_route }
+import ./routes { feeds_from, is_closed, is_one_move, is_safe_next, is_safe_route }
 
 // A weight of grass, in the units of a cover times the units of an area. Keeping weights and not
 // covers means that a feed is never divided by an area, so nothing is rounded.
@@ -38,6 +38,9 @@ pub type Plan {
 
   // The herd has water every day.
   claim every day, stay in @stays { @farm.paddocks[stay.paddock].has_water[day] }
+
+  // The herd never stays in a closed paddock.
+  claim every day, stay in @stays { not is_closed(@farm, day, stay.paddock) }
 
   // The herd moves only through gates.
   claim every day, stay in @stays {
@@ -115,7 +118,8 @@ pub fn Plan.prospect(self, at: Size) -> Prospect {
         - @farm.appetite.units * 10_000
       >= @farm.paddocks[at].residual.units * @farm.paddocks[at].area.units)
   claim result.has_water == @farm.paddocks[at].has_water[@stays.size]
-  claim result.has_access == is_one_move(@farm, @herd(), at)
+  claim result.has_access
+    == (is_one_move(@farm, @herd(), at) and not is_closed(@farm, @stays.size, at))
 
   paddock = @farm.paddocks[at]
   day = @stays.size
@@ -124,7 +128,8 @@ pub fn Plan.prospect(self, at: Size) -> Prospect {
   Prospect {
     has_grass: grown - one_feed(@farm) >= weigh(paddock.residual, paddock),
     has_water: paddock.has_water[day],
-    has_access: at == herd or @farm.gates.any(gate => gate.joins(herd, at)),
+    has_access: not @farm.closed_on(day).has(at)
+      and (at == herd or @farm.gates.any(gate => gate.joins(herd, at))),
   }
 }
 

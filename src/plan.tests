@@ -69,3 +69,10 @@ test "the largest figures don't overflow" {
 
   expect safe_days(huge, [0, 0, 0, 0, 0]) == 5
 }
+
+test "the herd may leave a closed paddock, which keeps growing, but can't enter it or stay" {
+  closed = sample.replace("growth 5", "growth 5\nclosed 2027-03-01 to 2027-03-02")
+  expect safe_days(closed, [0]) == 0
+  expect safe_days(closed, [1, 0]) == 1
+  expect safe_days(closed, [1, 1, 0, 0]) == 4
+}

@@ -48,15 +48,12 @@ fn daily_table(plan: Plan) -> Text {
 
 fn explanation(plan: Plan, shortage: Shortage, is_longest: Bool) -> Text {
   date = plan.farm.dates[plan.stays.size]
-  herd = plan.farm.paddocks[plan.herd()].name
   reason = match shortage {
     :grass =>
       "Grass ran out on {date}.\nNo paddock can feed the herd that day and keep its residual."
     :water => "Water ran out on {date}.\nThe only paddocks with enough grass are dry that day: "
       + "{names_where(plan, prospect => prospect.has_grass)}."
-    :access => "Access ran out on {date}.\nNo gate leads from {herd} to a paddock that has both "
-      + "grass and water that day: "
-      + "{names_where(plan, prospect => prospect.has_grass and prospect.has_water)}."
+    :access => "Access ran out on {date}.\n{lack_of_access(plan)}"
   }
 
   certainty = if is_longest {
@@ -68,10 +65,24 @@ fn explanation(plan: Plan, shortage: Shortage, is_longest: Bool) -> Text {
   "{reason}\n{certainty}\n"
 }
 
-fn names_where(plan: Plan, is_wanted: fn(Prospect) -> Bool) -> Text {
+fn lack_of_access(plan: Plan) -> Text {
+  farm = plan.farm
+  way = if farm.closures.is_empty() { "gate" } else { "open way of at most 1 gate" }
+  closed = farm.closed_on(plan.stays.size)
+  names = names_where(plan, prospect => prospect.has_grass and prospect.has_water, closed)
+  "No {way} leads from {farm.paddocks[plan.herd()].name} to a paddock that has both grass and "
+    + "water that day: {names}."
+}
+
+fn names_where(
+  plan: Plan,
+  is_wanted: fn(Prospect) -> Bool,
+  marked_closed: Set<Size> = Set(),
+) -> Text {
   var names = List<Text>()
   for at, paddock in plan.farm.paddocks {
-    if is_wanted(plan.prospect(at)) { names.push(paddock.name) }
+    if not is_wanted(plan.prospect(at)) { continue }
+    names.push(if marked_closed.has(at) { "{paddock.name} (closed)" } else { paddock.name })
   }
 
   names.join(", ")

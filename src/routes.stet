@@ -11,6 +11,7 @@ pub spec fn is_safe_next(farm: Farm, route: [Size], to: Size) -> Bool {
   route.size < farm.dates.size
     and to < farm.paddocks.size
     and is_one_move(farm, herd_after(farm.start, route), to)
+    and not is_closed(farm, route.size, to)
     and farm.paddocks[to].has_water[route.size]
     and (feeds_from(route, to) + 1) * farm.appetite.units * 10_000
       <= spare_grass(farm, to, route.size + 1)
@@ -19,6 +20,13 @@ pub spec fn is_safe_next(farm: Farm, route: [Size], to: Size) -> Bool {
 pub spec fn is_one_move(farm: Farm, from: Int, to: Int) -> Bool {
   from == to or any gate in farm.gates {
     (gate.one == from and gate.other == to) or (gate.one == to and gate.other == from)
+  }
+}
+
+pub spec fn is_closed(farm: Farm, day: Int, place: Int) -> Bool {
+  0 <= day < farm.dates.size and any closure in farm.closures {
+    closure.place == place
+      and if closure.span is some(span) { span.first <= farm.dates[day] <= span.last }
   }
 }
 
