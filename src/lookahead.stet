@@ -2,7 +2,7 @@
 part proofs/lookahead
 
 import cost
-import ./pasture { Pasture }
+import ./pasture { Pasture, Reach }
 import ./routes { feeds_from, herd_after }
 
 // Closes each paddock on the days up to `goal` when no route that long could use it. Returns false
@@ -14,7 +14,7 @@ pub fn aim_for(edit pasture: Pasture, goal: Size) -> Bool {
   claim result or pasture.lasts_at_most(goal - 1)
 
   // The search's limit doesn't count this work, so it mustn't grow with the days after the goal.
-  claim cost.steps() <= 5 * goal * steps_in_a_day(old pasture.in_reach)
+  claim cost.steps() <= 5 * steps_in_days((old pasture).reach[..goal])
 
   close_unreachable(edit pasture, goal)
   close_dead_ends(edit pasture, goal)
@@ -23,20 +23,20 @@ pub fn aim_for(edit pasture: Pasture, goal: Size) -> Bool {
 
 fn close_unreachable(edit pasture: Pasture, goal: Size) {
   proved require pasture.is_valid()
-  claim pasture.narrows(old pasture, 0) and pasture.in_reach == old pasture.in_reach
-  claim cost.steps() <= goal * steps_in_a_day(pasture.in_reach)
+  claim pasture.narrows(old pasture, 0) and pasture.reach == old pasture.reach
+  claim cost.steps() <= steps_in_days(pasture.reach[..goal])
 
   for day in 0..goal {
     invariant pasture.narrows(old pasture, 0)
 
-    for at in 0..pasture.paddocks() {
+    for at in 0..pasture.paddocks {
       invariant cost.steps()
-        <= day * steps_in_a_day(pasture.in_reach) + steps_in_a_day(pasture.in_reach[..at])
+        <= steps_in_days(pasture.reach[..day]) + steps_in_a_day(pasture.reach[day].near[..at])
 
       is_reached = if day == 0 {
-        pasture.in_reach[at].has(pasture.start)
+        pasture.reach[0].near[at].has(pasture.start)
       } else {
-        is_any_open_near(pasture, at, day - 1)
+        is_any_open(pasture, pasture.reach[day].near[at], day - 1)
       }
 
       if not is_reached {
@@ -49,18 +49,18 @@ fn close_unreachable(edit pasture: Pasture, goal: Size) {
 
 fn close_dead_ends(edit pasture: Pasture, goal: Size) {
   proved require pasture.is_valid()
-  claim pasture.narrows(old pasture, goal) and pasture.in_reach == old pasture.in_reach
-  claim cost.steps() <= goal * steps_in_a_day(pasture.in_reach)
+  claim pasture.narrows(old pasture, goal) and pasture.reach == old pasture.reach
+  claim cost.steps() <= steps_in_days(pasture.reach[..goal])
 
   for day in reverse 0..goal - 1 {
     invariant pasture.narrows(old pasture, goal)
 
-    for at in 0..pasture.paddocks() {
+    for at in 0..pasture.paddocks {
       invariant cost.steps()
-        <= (goal - 2 - day) * steps_in_a_day(pasture.in_reach)
-          + steps_in_a_day(pasture.in_reach[..at])
+        <= steps_in_days(pasture.reach[day + 2..goal])
+          + steps_in_a_day(pasture.reach[day + 1].near[..at])
 
-      if not is_any_open_near(pasture, at, day + 1) {
+      if not is_any_open(pasture, pasture.reach[day + 1].near[at], day + 1) {
         proof no_route_leaves(pasture, day, at, goal)
         close(edit pasture, day, at)
       }
@@ -78,12 +78,12 @@ fn close(edit pasture: Pasture, day: Size, at: Size) {
   pasture.allowance[day][at] = 0
 }
 
-fn is_any_open_near(pasture: Pasture, at: Size, day: Size) -> Bool {
+fn is_any_open(pasture: Pasture, paddocks: [Size], day: Size) -> Bool {
   proved require pasture.is_valid()
-  claim result or is_shut_in(pasture, at, day)
-  claim cost.steps() <= pasture.in_reach[at].size
+  claim result or are_shut(pasture, paddocks, day)
+  claim cost.steps() <= paddocks.size
 
-  pasture.in_reach[at].any(near => pasture.allowance[day][near] > 0)
+  paddocks.any(at => pasture.allowance[day][at] > 0)
 }
 
 // Every run of days that ends at the goal needs a feed for each of them. A paddock can give no more
@@ -91,16 +91,16 @@ fn is_any_open_near(pasture: Pasture, at: Size, day: Size) -> Bool {
 fn has_enough_feeds(pasture: Pasture, goal: Size) -> Bool {
   proved require pasture.is_valid()
   claim result or pasture.lasts_at_most(goal - 1)
-  claim cost.steps() <= (goal + 2) * (1 + pasture.in_reach.size)
+  claim cost.steps() <= (goal + 2) * (1 + pasture.paddocks)
 
-  var largest = List.filled(pasture.paddocks(), 0), open_days = List.filled(pasture.paddocks(), 0)
+  var largest = List.filled(pasture.paddocks, 0), open_days = List.filled(pasture.paddocks, 0)
   for day in reverse 0..goal {
-    invariant every at in 0..pasture.paddocks() {
+    invariant every at in 0..pasture.paddocks {
       largest[at] == largest_allowance(pasture, at, day, goal)
         and open_days[at] == days_open(pasture, at, day, goal)
     }
 
-    invariant cost.steps() <= (goal - day + 2) * (1 + pasture.in_reach.size)
+    invariant cost.steps() <= (goal - day + 2) * (1 + pasture.paddocks)
 
     var feeds = 0
     for at, allowance in pasture.allowance[day] {

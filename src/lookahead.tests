@@ -3,7 +3,8 @@ import ./model { SmallFarm, small_farm }
 
 // Three paddocks in a row, with the herd in the middle one.
 fn in_a_row(allowance: List<List<u32>>) -> Pasture {
-  Pasture { start: 1, in_reach: [[0, 1], [1, 0, 2], [2, 1]], allowance }
+  reach = List.filled(allowance.size, Frozen.of(Reach { near: [[0, 1], [1, 0, 2], [2, 1]] }))
+  Pasture { start: 1, paddocks: 3, reach, allowance }
 }
 
 test "a paddock is closed before the herd could get there, and once it has no way out" {
@@ -13,6 +14,13 @@ test "a paddock is closed before the herd could get there, and once it has no wa
 
   var cut_off = in_a_row([[9, 0, 0], [9, 0, 9], [0, 0, 9]])
   expect aim_for(edit cut_off, 2) and not aim_for(edit cut_off, 3)
+}
+
+test "a paddock is closed once the herd couldn't leave it on the next morning" {
+  var pasture = in_a_row([[9, 9, 9], [9, 9, 9], [0, 9, 0]])
+  pasture.reach[2] = Frozen.of(Reach { near: [[0, 1], [1, 0], [2]] })
+  expect aim_for(edit pasture, 3)
+  expect pasture.allowance == [[9, 9, 9], [9, 9, 0], [0, 9, 0]]
 }
 
 test "a drought that outlasts the grass that has water is seen" {

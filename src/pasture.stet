@@ -10,24 +10,36 @@ import ./routes {
 
 pub type Feeds = u32
 
+// The moves that can be made on one morning. `near` has, for each paddock, itself and then those
+// that its gates lead to.
+pub data Reach { near: List<List<Size>> }
+
 pub data Pasture {
   start: Size,
-
-  // For each paddock, itself and then those that its gates lead to.
-  in_reach: List<List<Size>>,
+  paddocks: Size,
+  reach: List<Frozen<Reach>>,  // for each day
 
   // The herd may graze a paddock on a day if it has so far taken fewer feeds from it than
   // `allowance[day][paddock]`. That's 0 on a day when the paddock is dry or closed.
   allowance: List<List<Feeds>>,
 }
 
-// Every list has an item for each paddock, and gates work both ways.
+// Every list has an item for each day or each paddock.
 pub spec fn Pasture.is_valid(self) -> Bool {
-  @start < @in_reach.size
-    and (every row in @allowance { row.size == @in_reach.size })
-    and every at in 0..@in_reach.size {
-      every near in @in_reach[at] { near < @in_reach.size and @in_reach[near].has(Size(at)) }
-    }
+  @start < @paddocks
+    and @reach.size == @allowance.size
+    and (every row in @allowance { row.size == @paddocks })
+    and every reach in @reach { works_both_ways(reach.near, @paddocks) }
+}
+
+pub spec fn works_both_ways(near: [List<Size>], paddocks: Size) -> Bool {
+  near.size == paddocks and every at in 0..paddocks {
+    every other in near[at] { other < paddocks and near[other].has(Size(at)) }
+  }
+}
+
+pub spec fn Pasture.links(self, day: Int, from: Size, to: Int) -> Bool {
+  0 <= day < @reach.size and 0 <= to < @reach[day].near.size and @reach[day].near[to].has(from)
 }
 
 pub spec fn Pasture.allows(self, route: [Size]) -> Bool {
@@ -36,8 +48,8 @@ pub spec fn Pasture.allows(self, route: [Size]) -> Bool {
 
 // Whether the herd may graze this paddock on the day after the route.
 pub spec fn Pasture.allows_next(self, route: [Size], to: Size) -> Bool {
-  to < @in_reach.size
-    and @in_reach[to].has(herd_after(@start, route))
+  to < @paddocks
+    and @links(route.size, herd_after(@start, route), to)
     and feeds_from(route, to) < @allowed(route.size, to)
 }
 
@@ -84,10 +96,11 @@ pub fn Pasture.new(farm: Farm) -> Pasture {
 
   var allowance = allowances(farm)
   keep_out_of_closed(edit allowance, farm)
-  Pasture { start: farm.start, in_reach: reach(farm), allowance }
+  reach = List.filled(farm.dates.size, Frozen.of(Reach { near: neighbors(farm) }))
+  Pasture { start: farm.start, paddocks: farm.paddocks.size, reach, allowance }
 }
 
-fn reach(farm: Farm) -> List<List<Size>> {
+fn neighbors(farm: Farm) -> List<List<Size>> {
   claim lists_the_moves(farm, result)
 
   var in_reach: List<List<Size>> = List.filled_by(farm.paddocks.size, at => [at])
@@ -148,8 +161,6 @@ fn keep_out_of_closed(edit allowance: List<List<Feeds>>, farm: Farm) {
 }
 
 pub fn Pasture.days(self) -> Size { @allowance.size }
-
-pub fn Pasture.paddocks(self) -> Size { @in_reach.size }
 
 // A route that's one short of the goal isn't stopped by anything that was closed.
 pub proof fn stops_in_the_wider(narrow: Pasture, wider: Pasture, route: List<Size>, goal: Int) {

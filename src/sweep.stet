@@ -41,9 +41,9 @@ pub fn run(pasture: Pasture, edit tolls: Tolls, width: Size) -> Sweep {
   claim pasture.allows(result.route) and pasture.stops(result.route)
   claim if result.is_exhaustive { pasture.lasts_at_most(result.route.size) }
 
-  var beam = Beam { width, ways: List.filled(pasture.paddocks(), List<Way>()) }
+  var beam = Beam { width, ways: List.filled(pasture.paddocks, List<Way>()) }
   unmoved = Way {
-    eaten: List.filled(pasture.paddocks(), Feeds(0)),
+    eaten: List.filled(pasture.paddocks, Feeds(0)),
     cost: 0,
     step: none,
     route: proof_only([]),
@@ -87,7 +87,7 @@ fn Beam.next_ways(edit self, pasture: Pasture, edit tolls: Tolls, day: Size) -> 
   claim every to, kept in result { go_on(@ways, kept, pasture, day, to, @is_exhaustive) }
 
   var next = List<List<Way>>()
-  for to in 0..pasture.paddocks() {
+  for to in 0..pasture.paddocks {
     invariant next.size == to and are_traced(next, @trail) and are_traced(@ways, @trail)
 
     arrivals = @arrivals(pasture, edit tolls, day, to)
@@ -105,11 +105,13 @@ fn Beam.arrivals(self, pasture: Pasture, edit tolls: Tolls, day: Size, to: Size)
     can_enter(@ways, arrival.from, arrival.rank, pasture, day, to)
   }
 
-  claim every from in pasture.in_reach[to] { all_arrive(@ways, from, result, pasture, day, to) }
+  claim every from in pasture.reach[day].near[to] {
+    all_arrive(@ways, from, result, pasture, day, to)
+  }
 
   allowance = pasture.allowance[day][to]
   var arrivals = List<Arrival>()
-  for from in pasture.in_reach[to] {
+  for from in pasture.reach[day].near[to] {
     for rank, way in @ways[from] {
       invariant every better in 0..rank {
         if can_enter(@ways, from, better, pasture, day, to) { lists(arrivals, from, better) }
@@ -179,7 +181,7 @@ fn Beam.keep_cheapest(edit self, take arrivals: List<Arrival>, to: Size) -> List
 // Returns the paddocks that are open on this day, and in reach of any way in the beam.
 fn Beam.open_nearby(self, pasture: Pasture, day: Size) -> List<Size> {
   var found = List<Size>()
-  for at, near in pasture.in_reach {
+  for at, near in pasture.reach[day].near {
     if pasture.allowance[day][at] > 0 and near.any(from => not @ways[from].is_empty()) {
       found.push(at)
     }

@@ -12,7 +12,7 @@ pub type Tolls { by_day: List<List<Int>>, is_raised: Bool = false, rng: random.R
 
 // The seed is fixed, so that a farm always gets the same plan.
 pub fn Tolls.new(pasture: Pasture) -> Tolls {
-  by_day = List.filled(pasture.days(), List.filled(pasture.paddocks(), 0))
+  by_day = List.filled(pasture.days(), List.filled(pasture.paddocks, 0))
   Tolls { by_day, rng: random.new(1) }
 }
 

@@ -5,25 +5,24 @@ spec fn grazes(route: [Size], day: Int, at: Int) -> Bool {
   0 <= day < route.size and route[day] == at
 }
 
-// Whether a paddock and all those next to it are closed on this day.
-spec fn is_shut_in(pasture: Pasture, at: Int, day: Int) -> Bool {
-  0 <= at < pasture.in_reach.size
-    and every near in pasture.in_reach[at] { pasture.allowed(day, near) == 0 }
+spec fn are_shut(pasture: Pasture, paddocks: [Size], day: Int) -> Bool {
+  every at in paddocks { pasture.allowed(day, at) == 0 }
 }
 
 proof fn no_route_arrives(pasture: Pasture, day: Size, at: Size) {
-  require at < pasture.in_reach.size
+  require pasture.is_valid(), day < pasture.reach.size, at < pasture.paddocks
   require if day == 0 {
-    not pasture.in_reach[at].has(pasture.start)
+    not pasture.reach[0].near[at].has(pasture.start)
   } else {
-    is_shut_in(pasture, at, day - 1)
+    are_shut(pasture, pasture.reach[day].near[at], day - 1)
   }
 
   claim every route: List<Size> { not (pasture.allows(route) and grazes(route, day, at)) }
 }
 
 proof fn no_route_leaves(pasture: Pasture, day: Size, at: Size, goal: Size) {
-  require pasture.is_valid(), day + 1 < goal, is_shut_in(pasture, at, day + 1)
+  require pasture.is_valid(), day + 1 < goal <= pasture.reach.size, at < pasture.paddocks
+  require are_shut(pasture, pasture.reach[day + 1].near[at], day + 1)
   claim every route: List<Size> {
     if pasture.allows(route) and grazes(route, day, at) { route.size < goal }
   }
@@ -55,15 +54,14 @@ spec fn feeds_on_offer(pasture: Pasture, paddocks: Int, from: Int, goal: Int) ->
 }
 
 proof fn falls_short(pasture: Pasture, from: Int, goal: Int) {
-  require 0 <= from <= goal,
-    feeds_on_offer(pasture, pasture.in_reach.size, from, goal) < goal - from
+  require 0 <= from <= goal, feeds_on_offer(pasture, pasture.paddocks, from, goal) < goal - from
   claim pasture.lasts_at_most(goal - 1)
 
   prove every route: List<Size> {
     if pasture.allows(route) { route.size < goal }
   } by {
     if route.size >= goal {
-      all_give_at_most(pasture, route, pasture.in_reach.size, from, goal)
+      all_give_at_most(pasture, route, pasture.paddocks, from, goal)
     }
   }
 }
@@ -95,5 +93,9 @@ proof fn one_gives_at_most(pasture: Pasture, route: [Size], at: Int, from: Int, 
   if from < goal { one_gives_at_most(pasture, route, at, from + 1, goal) }
 }
 
-// The work of looking at each paddock, and through each of its gates.
-spec fn steps_in_a_day(in_reach: [List<Size>]) -> Int { 1 + in_reach.sum(near => 1 + near.size) }
+// The work of looking at each paddock, and at each move from it.
+spec fn steps_in_a_day(near: [List<Size>]) -> Int { 1 + near.sum(others => 1 + others.size) }
+
+spec fn steps_in_days(days: [Frozen<Reach>]) -> Int {
+  days.sum(reach => steps_in_a_day(reach.near))
+}

@@ -21,7 +21,7 @@ spec fn leads_along(trail: [Step], step: Size?, route: [Size]) -> Bool {
 }
 
 spec fn are_safe(beam: [List<Way>], pasture: Pasture, days: Int) -> Bool {
-  beam.size == pasture.in_reach.size and every at, ways in beam {
+  beam.size == pasture.paddocks and every at, ways in beam {
     every way in ways { is_safe(way, pasture, days, at) }
   }
 }
@@ -31,7 +31,7 @@ spec fn is_safe(way: Way, pasture: Pasture, days: Int, at: Int) -> Bool {
   way.route.size == days
     and herd_after(pasture.start, way.route) == at
     and pasture.allows(way.route)
-    and way.eaten.size == pasture.in_reach.size
+    and way.eaten.size == pasture.paddocks
     and tallies(way.eaten, way.route)
 }
 
@@ -50,8 +50,8 @@ spec fn can_enter(
 ) -> Bool {
   from < beam.size
     and 0 <= rank < beam[from].size
-    and 0 <= to < pasture.in_reach.size
-    and pasture.in_reach[to].has(from)
+    and 0 <= to < pasture.paddocks
+    and pasture.links(day, from, to)
     and to < beam[from][rank].eaten.size
     and beam[from][rank].eaten[to] < pasture.allowed(day, to)
 }
@@ -175,7 +175,7 @@ proof fn still_stand_for_all(beam: [List<Way>], next: [List<Way>], pasture: Past
 }
 
 spec fn are_stuck(beam: [List<Way>], pasture: Pasture, day: Int) -> Bool {
-  every to in 0..pasture.in_reach.size { go_on(beam, [], pasture, day, to, false) }
+  every to in 0..pasture.paddocks { go_on(beam, [], pasture, day, to, false) }
 }
 
 proof fn none_is_longer(beam: [List<Way>], pasture: Pasture, day: Int) {
