@@ -22,9 +22,7 @@ pub data Paddock {
 // The herd can go through a gate in either direction.
 pub data Gate { one: Size, other: Size }
 
-pub fn Gate.joins(self, a: Size, b: Size) -> Bool {
-  (@one == a and @other == b) or (@one == b and @other == a)
-}
+pub type WalkLimit = Int where 1 <= it <= 1000
 
 // Both dates are included.
 pub data Span { first: time.Date, last: time.Date }
@@ -35,7 +33,8 @@ pub data Closure { place: Size, span: Span? }
 pub data Farm {
   dates: List<time.Date>,
   appetite: PositiveAmount,
-  start: Size,  // where the herd is on the evening before the first day
+  start: Size,       // where the herd is on the evening before the first day
+  walk: WalkLimit?,  // none if the file doesn't give one
   paddocks: List<Paddock>,
   gates: List<Gate>,
   closures: List<Closure>,
@@ -45,6 +44,9 @@ pub data Farm {
       paddock.growth.size == dates.size and paddock.has_water.size == dates.size
     },
     every gate in gates { gate.one < paddocks.size and gate.other < paddocks.size }
+
+// The most gates that the herd goes through in a morning.
+pub fn Farm.max_gates(self) -> WalkLimit { @walk else 1 }
 
 // Returns the places that the herd may not enter or stay in on this day.
 pub fn Farm.closed_on(self, day: Size) -> Set<Size> {

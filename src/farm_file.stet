@@ -3,7 +3,7 @@ part proofs/farm_file
 
 import time
 import unicode
-import ./farm { Amount, Closure, Farm, Figure, Gate, Paddock, PositiveAmount, Span }
+import ./farm { Amount, Closure, Farm, Figure, Gate, Paddock, PositiveAmount, Span, WalkLimit }
 
 // `line` is none if the mistake is that something was left out of the whole file.
 pub data Mistake { line: Int?, message: Text }
@@ -32,6 +32,7 @@ data Draft {
   dates: List<time.Date>? = none,
   appetite: PositiveAmount? = none,
   start: Line? = none,
+  walk: WalkLimit? = none,
   gates: List<Line> = [],
   defaults: Facts = Facts {},
   is_in_defaults: Bool = false,  // whether the latest heading is "every paddock"
@@ -79,6 +80,7 @@ fn Draft.add(edit self, line: Line) {
     "period" => set_once(edit @dates, line.period(), line)
     "appetite" => set_once(edit @appetite, line.positive_amount(line.rest()), line)
     "start" => set_once(edit @start, line, line)
+    "walk" => set_once(edit @walk, line.walk_limit(), line)
     "gate" => @gates.push(line)
     "paddock" => @add_paddock(line)
     "every" if line.rest().lower_ascii() == "paddock" => @is_in_defaults = true
@@ -210,6 +212,7 @@ fn Draft.finish(self) -> Farm {
     dates,
     appetite,
     start: @position(start.rest(), start),
+    walk: @walk,
     paddocks: @sections.map(section => section.paddock(@defaults, dates)),
     gates: @gates.map(line => @gate(line)),
     closures: @closures(),
@@ -419,6 +422,12 @@ fn Line.period(self) -> List<time.Date> {
   [first, "to", last] = @words else fail @mistake("expected \"period FIRST-DATE to LAST-DATE\"")
   if @date(last) < @date(first) { fail @mistake("the period ends before it begins") }
   @date(first).through(@date(last))
+}
+
+fn Line.walk_limit(self) -> WalkLimit {
+  text = @rest()
+  if text.parse_digits(10) is some(gates) and WalkLimit.of(gates) is some(limit) { return limit }
+  fail @mistake("walk needs a whole number from 1 to 1000, but found \"{text}\"")
 }
 
 // Returns none for a closure of every day.

@@ -417,3 +417,14 @@ test "a closure that's unclear or misplaced is refused" {
 test "a closed paddock still needs its five facts" {
   expect complaint("cover 0", "closed") == "12: paddock \"River Flat\" has no line for cover"
 }
+
+test "walk is given once, anywhere, as a whole number from 1 to 1000" {
+  expect parse(sample).max_gates() == 1
+  expect parse("Walk 1000\n{sample}").max_gates() == 1000
+  expect parse(sample.replace("cover 0", "walk 1#gate\ncover 0")).walk == 1
+  expect complaint("cover 0", "walk 2\nwalk 2") == "15: walk is given twice"
+  for text in ["0", "1001", "-1", "2.5", "2 gates", "", "99999999999999999999"] {
+    expect complaint("cover 0", "walk {text}")
+      == "14: walk needs a whole number from 1 to 1000, but found \"{text}\""
+  }
+}

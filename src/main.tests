@@ -397,3 +397,30 @@ test "a closed paddock counts when water runs out, and isn't marked there" with 
     expect run_command("-", input: farm).stdout.contains("are dry that day: Hay.\n")
   })
 }
+
+test "the way is printed, and the limit is given when access runs out" with scenarios {
+  farm = farm_until(2, """
+    walk 3
+    gate Home, Bare
+    gate Bare, Dry
+    gate Dry, Top
+    paddock Home
+      cover 1500
+    paddock Bare
+      cover 1200
+    paddock Dry
+      cover 2000
+      water no
+    paddock Top
+      cover 1600
+    paddock Island
+      cover 2000
+    """)
+  with_tool(() => {
+    expect run_command("-", input: farm).stdout.contains("Top      from Home via Bare, Dry  ")
+    for (walk, limit) in [(1, "1 gate"), (2, "2 gates"), (1000, "1000 gates")] {
+      printed = run_command("-", input: farm.replace("walk 3", "walk {walk}")).stdout
+      expect printed.contains("No open way of at most {limit} leads from ")
+    }
+  })
+}

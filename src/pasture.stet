@@ -7,11 +7,12 @@ import ./plan { one_feed, weigh }
 import ./routes {
   feeds_from, herd_after, is_closed, is_one_move, is_safe_next, is_safe_route, spare_grass,
 }
+import ./walks { Walks }
 
 pub type Feeds = u32
 
 // The moves that can be made on one morning. `near` has, for each paddock, itself and then those
-// that its gates lead to.
+// that the herd could walk to, nearest first. Their order breaks ties in the search.
 pub data Reach { near: List<List<Size>> }
 
 pub data Pasture {
@@ -96,30 +97,26 @@ pub fn Pasture.new(farm: Farm) -> Pasture {
 
   var allowance = allowances(farm)
   keep_out_of_closed(edit allowance, farm)
-  reach = List.filled(farm.dates.size, Frozen.of(Reach { near: neighbors(farm) }))
-  Pasture { start: farm.start, paddocks: farm.paddocks.size, reach, allowance }
+  Pasture { start: farm.start, paddocks: farm.paddocks.size, reach: daily_reach(farm), allowance }
 }
 
-fn neighbors(farm: Farm) -> List<List<Size>> {
-  claim lists_the_moves(farm, result)
-
-  var in_reach: List<List<Size>> = List.filled_by(farm.paddocks.size, at => [at])
-  for done, gate in farm.gates {
-    invariant every at in 0..in_reach.size {
-      every near: Size {
-        in_reach[at].has(near)
-          == (near == at or any earlier in farm.gates[..done] {
-            (earlier.one == near and earlier.other == at)
-              or (earlier.one == at and earlier.other == near)
-          })
-      }
-    }
-
-    in_reach[gate.one].push_unique(gate.other)
-    in_reach[gate.other].push_unique(gate.one)
+// Days share a Reach until a place is closed or opened.
+fn daily_reach(farm: Farm) -> List<Frozen<Reach>> {
+  neighbors = walks.neighbors(farm)
+  var days = List<Frozen<Reach>>()
+  for day in 0..farm.dates.size {
+    closed = farm.closed_on(day)
+    is_unchanged = day > 0 and closed == farm.closed_on(day - 1)
+    days.push(if is_unchanged { days[day - 1] } else { Frozen.of(Reach(farm, neighbors, closed)) })
   }
 
-  in_reach
+  days
+}
+
+fn Reach.new(farm: Farm, neighbors: [List<Size>], closed: Set<Size>) -> Reach {
+  Reach {
+    near: List.filled_by(farm.paddocks.size, at => Walks(farm, neighbors, closed, at).ends()),
+  }
 }
 
 fn allowances(farm: Farm) -> List<List<Feeds>> {

@@ -1,6 +1,7 @@
 // The grazing rules. A Plan can only be built here, a day at a time, and can never break them.
 import ./farm { Farm, Figure, Paddock }
-import ./routes { feeds_from, is_closed, is_one_move, is_safe_next, is_safe_route }
+import ./routes { feeds_from, is_closed, is_one_move, is_open_way, is_safe_next, is_safe_route }
+import ./walks { Walks }
 
 // A weight of grass, in the units of a cover times the units of an area. Keeping weights and not
 // covers means that a feed is never divided by an area, so nothing is rounded.
@@ -8,12 +9,15 @@ pub type Weight = i128
 
 const units_in_one = 10_000  // of a Figure
 
-pub data Stay { paddock: Size, grass_left: Weight }
+// `via` has the places that the herd passed through on its way there that morning.
+pub data Stay { paddock: Size, via: List<Size>, grass_left: Weight }
 
 pub type Plan {
   pub readonly farm: Farm,
   pub readonly stays: List<Stay>,    // one for each day that's planned
   pub readonly grass: List<Weight>,  // in each paddock, after the last of those days
+  neighbors: List<List<Size>>,       // of each place, in the order that breaks ties between walks
+  walks: Walks,                      // from the herd's paddock, on the first day that isn't planned
 }
   claim @stays.size <= @farm.dates.size and @grass.size == @farm.paddocks.size
   claim every stay in @stays { stay.paddock < @farm.paddocks.size }
@@ -42,9 +46,14 @@ pub type Plan {
   // The herd never stays in a closed paddock.
   claim every day, stay in @stays { not is_closed(@farm, day, stay.paddock) }
 
-  // The herd moves only through gates.
+  // Each walk leads gate by gate from where the herd was, through open places and within the limit.
   claim every day, stay in @stays {
-    is_one_move(@farm, if day == 0 { @farm.start } else { @stays[day - 1].paddock }, stay.paddock)
+    from = if day == 0 { @farm.start } else { @stays[day - 1].paddock }
+    if from == stay.paddock {
+      stay.via.size == 0
+    } else {
+      is_open_way(@farm, day, from, stay.via, stay.paddock)
+    }
   }
 
 // The weight of grass in a paddock after this many days: what it began with, plus what has grown,
@@ -85,7 +94,9 @@ pub fn Plan.new(take farm: Farm) -> Plan {
   claim result.farm == old farm and result.stays.is_empty()
 
   grass = farm.paddocks.map(paddock => weigh(paddock.cover, paddock))
-  Plan { farm, stays: [], grass }
+  neighbors = walks.neighbors(farm).map(near => near.sorted())
+  first_walks = Walks(farm, neighbors, farm.closed_on(0), farm.start)
+  Plan { farm, stays: [], grass, neighbors, walks: first_walks }
 }
 
 pub fn Plan.is_complete(self) -> Bool {
@@ -119,17 +130,15 @@ pub fn Plan.prospect(self, at: Size) -> Prospect {
       >= @farm.paddocks[at].residual.units * @farm.paddocks[at].area.units)
   claim result.has_water == @farm.paddocks[at].has_water[@stays.size]
   claim result.has_access
-    == (is_one_move(@farm, @herd(), at) and not is_closed(@farm, @stays.size, at))
+    == (is_one_move(@farm, @stays.size, @herd(), at) and not is_closed(@farm, @stays.size, at))
 
   paddock = @farm.paddocks[at]
   day = @stays.size
-  herd = @herd()
   grown = @grass[at] + weigh(paddock.growth[day], paddock)
   Prospect {
     has_grass: grown - one_feed(@farm) >= weigh(paddock.residual, paddock),
     has_water: paddock.has_water[day],
-    has_access: not @farm.closed_on(day).has(at)
-      and (at == herd or @farm.gates.any(gate => gate.joins(herd, at))),
+    has_access: @walks.reaches(at) and not @farm.closed_on(day).has(at),
   }
 }
 
@@ -155,7 +164,11 @@ pub fn Plan.graze(edit self, at: Size) -> Bool {
   })
 
   grass[at] -= one_feed(@farm)
-  @stays.push(Stay { paddock: at, grass_left: grass[at] })
+  @stays.push(Stay { paddock: at, via: @walks.via(at), grass_left: grass[at] })
   @grass = grass
+  if day + 1 < @farm.dates.size {
+    @walks = Walks(@farm, @neighbors, @farm.closed_on(day + 1), at)
+  }
+
   true
 }

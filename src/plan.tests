@@ -76,3 +76,11 @@ test "the herd may leave a closed paddock, which keeps growing, but can't enter 
   expect safe_days(closed, [1, 0]) == 1
   expect safe_days(closed, [1, 1, 0, 0]) == 4
 }
+
+test "a longer walk may pass through a dry and bare paddock, but not a closed one" {
+  walking = "walk 2\n{sample}"
+  expect safe_days(walking.replace("cover 1100", "cover 0\nwater no"), [2, 0]) == 2
+  closed = walking.replace("area 3", "area 3\nclosed 2027-03-02 to 2027-03-02")
+  expect safe_days(closed, [2, 0]) == 1
+  expect safe_days(closed, [0, 0, 2]) == 3
+}

@@ -1,7 +1,7 @@
 // Writes a plan out for the farmer.
 import unicode
 import ./farm { Farm, Figure, Paddock }
-import ./plan { Plan, Prospect, Weight, one_feed }
+import ./plan { Plan, Prospect, Stay, Weight, one_feed }
 import ./search { Outcome }
 import ./shortage { Shortage }
 
@@ -35,7 +35,7 @@ fn daily_table(plan: Plan) -> Text {
     rows.push([
       "{farm.dates[day]}",
       paddock.name,
-      if stay.paddock == herd { "stay" } else { "from {farm.paddocks[herd].name}" },
+      move_text(farm, herd, stay),
       cover_text(stay.grass_left + one_feed(farm), paddock, places),
       cover_text(stay.grass_left, paddock, places),
       figure_text(paddock.residual.units, places),
@@ -44,6 +44,13 @@ fn daily_table(plan: Plan) -> Text {
   }
 
   unicode.format_table(rows, [:left, :left, :left, :right, :right, :right])
+}
+
+fn move_text(farm: Farm, from: Size, stay: Stay) -> Text {
+  if stay.paddock == from { return "stay" }
+
+  via = stay.via.map(place => farm.paddocks[place].name).join(", ")
+  "from {farm.paddocks[from].name}{if stay.via.is_empty() { "" } else { " via {via}" }}"
 }
 
 fn explanation(plan: Plan, shortage: Shortage, is_longest: Bool) -> Text {
@@ -67,7 +74,9 @@ fn explanation(plan: Plan, shortage: Shortage, is_longest: Bool) -> Text {
 
 fn lack_of_access(plan: Plan) -> Text {
   farm = plan.farm
-  way = if farm.closures.is_empty() { "gate" } else { "open way of at most 1 gate" }
+  limit = if farm.max_gates() == 1 { "1 gate" } else { "{farm.max_gates()} gates" }
+  has_only_gates = farm.walk is none and farm.closures.is_empty()
+  way = if has_only_gates { "gate" } else { "open way of at most {limit}" }
   closed = farm.closed_on(plan.stays.size)
   names = names_where(plan, prospect => prospect.has_grass and prospect.has_water, closed)
   "No {way} leads from {farm.paddocks[plan.herd()].name} to a paddock that has both grass and "

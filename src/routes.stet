@@ -10,15 +10,32 @@ pub spec fn is_safe_route(farm: Farm, route: [Size]) -> Bool {
 pub spec fn is_safe_next(farm: Farm, route: [Size], to: Size) -> Bool {
   route.size < farm.dates.size
     and to < farm.paddocks.size
-    and is_one_move(farm, herd_after(farm.start, route), to)
+    and is_one_move(farm, route.size, herd_after(farm.start, route), to)
     and not is_closed(farm, route.size, to)
     and farm.paddocks[to].has_water[route.size]
     and (feeds_from(route, to) + 1) * farm.appetite.units * 10_000
       <= spare_grass(farm, to, route.size + 1)
 }
 
-pub spec fn is_one_move(farm: Farm, from: Int, to: Int) -> Bool {
-  from == to or any gate in farm.gates {
+// Whether the herd could stay, or walk there on that morning, if `to` itself is open.
+pub spec fn is_one_move(farm: Farm, day: Int, from: Size, to: Size) -> Bool {
+  opaque
+  from == to or any via: List<Size> { is_open_way(farm, day, from, via, to) }
+}
+
+// Whether gates lead from one place to the other through just these, which are open, within the
+// limit.
+pub spec fn is_open_way(farm: Farm, day: Int, from: Size, via: [Size], to: Size) -> Bool {
+  via.size + 1 <= (farm.walk else 1)
+    and has_gate(farm, herd_after(from, via), to)
+    and every at, place in via {
+      has_gate(farm, if at == 0 { from } else { via[at - 1] }, place)
+        and not is_closed(farm, day, place)
+    }
+}
+
+pub spec fn has_gate(farm: Farm, from: Int, to: Int) -> Bool {
+  any gate in farm.gates {
     (gate.one == from and gate.other == to) or (gate.one == to and gate.other == from)
   }
 }

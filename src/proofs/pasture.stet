@@ -1,9 +1,11 @@
 // Why a pasture allows just the farm's safe routes.
 part of pasture
 
-spec fn lists_the_moves(farm: Farm, in_reach: [List<Size>]) -> Bool {
-  in_reach.size == farm.paddocks.size and every at in 0..in_reach.size {
-    every near: Size { in_reach[at].has(near) == is_one_move(farm, near, at) }
+spec fn lists_the_moves(farm: Farm, day: Int, near: [List<Size>]) -> Bool {
+  near.size == farm.paddocks.size and every at in 0..near.size {
+    every other: Size {
+      near[at].has(other) == (other < near.size and is_one_move(farm, day, other, Size(at)))
+    }
   }
 }
 
