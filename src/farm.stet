@@ -1,5 +1,6 @@
 // The farm, as the planner sees it. Days are counted from 0, and a paddock is known by its position
-// in the farm's list.
+// in the farm's list. A place is a paddock or a lane, and the lanes are numbered after the
+// paddocks.
 import time
 import ./routes { is_closed }
 
@@ -36,6 +37,8 @@ pub data Farm {
   start: Size,       // where the herd is on the evening before the first day
   walk: WalkLimit?,  // none if the file doesn't give one
   paddocks: List<Paddock>,
+  lanes: List<Text>,
+  file_order: List<Size>,  // for each place, how many others come before it in the file
   gates: List<Gate>,
   closures: List<Closure>,
 }
@@ -43,7 +46,16 @@ pub data Farm {
     every paddock in paddocks {
       paddock.growth.size == dates.size and paddock.has_water.size == dates.size
     },
-    every gate in gates { gate.one < paddocks.size and gate.other < paddocks.size }
+    file_order.size == paddocks.size + lanes.size,
+    every gate in gates { gate.one < file_order.size and gate.other < file_order.size }
+
+pub fn Farm.places(self) -> Size { @file_order.size }
+
+pub fn Farm.is_paddock(self, place: Size) -> Bool { place < @paddocks.size }
+
+pub fn Farm.name(self, place: Size) -> Str {
+  if @is_paddock(place) { @paddocks[place].name } else { @lanes[place - @paddocks.size] }
+}
 
 // The most gates that the herd goes through in a morning.
 pub fn Farm.max_gates(self) -> WalkLimit { @walk else 1 }

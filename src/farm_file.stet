@@ -24,10 +24,13 @@ data Facts {
   water: Schedule<Bool> = Schedule {},
 }
 
-data Section { heading: Line, facts: Facts = Facts {}, closures: List<Span?> = [] }
+// The lines about one paddock or lane. `rank` is how many of the same kind come before it.
+data Section { heading: Line, rank: Size, facts: Facts = Facts {}, closures: List<Span?> = [] }
 
-// What has been said so far in the whole file. The lines that name paddocks are kept until the end,
-// so that they can come before those paddocks.
+fn Section.is_lane(self) -> Bool { @heading.keyword == "lane" }
+
+// What has been said so far in the whole file. The lines that name places are kept until the end,
+// so that they can come before those places.
 data Draft {
   dates: List<time.Date>? = none,
   appetite: PositiveAmount? = none,
@@ -37,6 +40,7 @@ data Draft {
   defaults: Facts = Facts {},
   is_in_defaults: Bool = false,  // whether the latest heading is "every paddock"
   sections: List<Section> = [],
+  paddock_count: Size = 0,
   positions: Map<Text, Size> = Map(),  // of the sections, by `unicode.name_key`
 }
 
@@ -52,7 +56,7 @@ pub fn parse(text: Str) -> Farm {
     words: List<Text> = content.words().map(word => copy word)
     keyword = words.first() else continue
     line = Line { number: index + 1, keyword: keyword.lower_ascii(), words: words[1..] }
-    if line.keyword is "paddock" | "start" | "gate"
+    if line.keyword is "paddock" | "lane" | "start" | "gate"
         and comment is some(after)
         and not is_set_apart(content, after) {
       fail line.mistake(
@@ -82,7 +86,7 @@ fn Draft.add(edit self, line: Line) {
     "start" => set_once(edit @start, line, line)
     "walk" => set_once(edit @walk, line.walk_limit(), line)
     "gate" => @gates.push(line)
-    "paddock" => @add_paddock(line)
+    "paddock" | "lane" => @add_place(line)
     "every" if line.rest().lower_ascii() == "paddock" => @is_in_defaults = true
     "closed" => @add_closure(line)
     _ if @is_in_defaults => @defaults.add(line)
@@ -90,30 +94,37 @@ fn Draft.add(edit self, line: Line) {
       edit section = @sections.last() else fail line.mistake(
         "expected period, appetite, start, gate or paddock, but found \"{line.keyword}\""
       )
+      if section.is_lane() {
+        fail line.mistake("a lane has only closed lines, but found \"{line.keyword}\"")
+      }
+
       section.facts.add(line)
     }
   }
 }
 
-fn Draft.add_paddock(edit self, line: Line) {
+fn Draft.add_place(edit self, line: Line) {
   name = line.rest()
   key = unicode.name_key(name)
   if key.is_empty() or name.chars.any(c => c == ',' or c.is_unsafe_to_print()) {
-    fail line.mistake("a paddock needs a name, with no commas or control characters")
+    fail line.mistake("a {line.keyword} needs a name, with no commas or control characters")
   }
 
-  if @positions.has(key) {
-    fail line.mistake("there's already a paddock named \"{name}\"")
+  if @positions.get(key) is some(other) {
+    fail line.mistake("there's already a {@sections[other].heading.keyword} named \"{name}\"")
   }
 
   @positions[key] = @sections.size
-  @sections.push(Section { heading: line })
+  is_lane = line.keyword == "lane"
+  rank = if is_lane { @sections.size - @paddock_count } else { @paddock_count }
+  @sections.push(Section { heading: line, rank })
+  if not is_lane { @paddock_count += 1 }
   @is_in_defaults = false
 }
 
 fn Draft.add_closure(edit self, line: Line) {
   if @is_in_defaults or @sections.is_empty() {
-    fail line.mistake("closed has to be under one paddock")
+    fail line.mistake("closed has to be under one paddock or lane")
   }
 
   @sections[@sections.size - 1].closures.push(line.closure())
@@ -208,12 +219,24 @@ fn Draft.finish(self) -> Farm {
   dates = @dates else fail missing("period")
   appetite = @appetite else fail missing("appetite")
   start = @start else fail missing("start")
+  lanes = @sections.filter(section => section.is_lane()).map(lane => lane.heading.rest())
+  if not lanes.is_empty() and @walk is none {
+    fail Mistake {
+      line: none,
+      message: "the file has no walk line, which it needs if it has a lane",
+    }
+  }
+
   Farm {
     dates,
     appetite,
-    start: @position(start.rest(), start),
+    start: @starting_paddock(start),
     walk: @walk,
-    paddocks: @sections.map(section => section.paddock(@defaults, dates)),
+    paddocks: @sections
+      .filter(section => not section.is_lane())
+      .map(section => section.paddock(@defaults, dates)),
+    lanes,
+    file_order: @positions.values().sorted_by(position => @place(@sections[position])),
     gates: @gates.map(line => @gate(line)),
     closures: @closures(),
   }
@@ -221,8 +244,8 @@ fn Draft.finish(self) -> Farm {
 
 fn Draft.closures(self) -> List<Closure> {
   var closures = List<Closure>()
-  for place, section in @sections {
-    for span in section.closures { closures.push(Closure { place, span }) }
+  for section in @sections {
+    for span in section.closures { closures.push(Closure { place: @place(section), span }) }
   }
 
   closures
@@ -232,18 +255,41 @@ fn missing(keyword: Str) -> Mistake {
   Mistake { line: none, message: "the file has no {keyword} line" }
 }
 
-fn Draft.position(self, name: Str, line: Line) -> Size {
-  @positions.get(unicode.name_key(name))
-    else fail line.mistake("there's no paddock named \"{name.trim()}\"")
+// Returns the number that the farm knows this place by.
+fn Draft.place(self, section: Section) -> Size {
+  if section.is_lane() { @paddock_count + section.rank } else { section.rank }
+}
+
+fn Draft.place_named(self, name: Str, line: Line) -> Size {
+  position = @positions.get(unicode.name_key(name)) else {
+    kind = if line.keyword == "gate" { @gate_end() } else { "paddock" }
+    fail line.mistake("there's no {kind} named \"{name.trim()}\"")
+  }
+
+  @place(@sections[position])
+}
+
+fn Draft.starting_paddock(self, line: Line) -> Size {
+  place = @place_named(line.rest(), line)
+  if place >= @paddock_count {
+    fail line.mistake("the herd has to start in a paddock, not a lane")
+  }
+
+  place
+}
+
+// What complaints call the end of a gate.
+fn Draft.gate_end(self) -> Str {
+  if @paddock_count < @sections.size { "place" } else { "paddock" }
 }
 
 fn Draft.gate(self, line: Line) -> Gate {
   names = line.rest()
   [one, other] = names.split(',').list()
-    else fail line.mistake("a gate needs two paddocks with a comma between them")
-  gate = Gate { one: @position(one, line), other: @position(other, line) }
+    else fail line.mistake("a gate needs two {@gate_end()}s with a comma between them")
+  gate = Gate { one: @place_named(one, line), other: @place_named(other, line) }
   if gate.one == gate.other {
-    fail line.mistake("a gate has to join two different paddocks")
+    fail line.mistake("a gate has to join two different {@gate_end()}s")
   }
 
   gate

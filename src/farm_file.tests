@@ -136,9 +136,10 @@ test "repeated, unknown and misplaced lines are refused" {
     == "3: expected period, appetite, start, gate or paddock, but found \"area\""
 }
 
-// The sample's lines, with a dated one too, and without comments.
+// The sample's lines, with one of each other kind too, and without comments.
 fn sample_lines() -> List<Text> {
-  "{sample}\nwater yes from 2027-03-01".lines().map(line => copy line.cut('#').0.trim())
+  others = "water yes from 2027-03-01\nwalk 4\nlane Race\nclosed 2027-03-05 to 2027-03-20"
+  "{sample}\n{others}".lines().map(line => copy line.cut('#').0.trim())
 }
 
 // Returns the number of the line that's complained of, once this one has been replaced.
@@ -149,9 +150,9 @@ fn line_refused(number: Int, replacement: Str) -> Int? {
   none
 }
 
-test "no line may be given twice, except a gate" {
+test "no line may be given twice, except a gate or a closure" {
   for index, line in sample_lines() {
-    is_harmless = line.is_empty() or line.starts_with("gate")
+    is_harmless = line.cut(' ').0 is "" | "gate" | "closed"
     expect line_refused(index + 1, "{line}\n{line}")
       == if is_harmless { none } else { some(index + 2) }
   }
@@ -160,8 +161,8 @@ test "no line may be given twice, except a gate" {
 test "no word in a line is passed over" {
   extra = each("2", "to 2027-03-09", ", Home")
   for index, line in sample_lines() {
-    // Any words may be a paddock's name.
-    if line.starts_with("paddock") { continue }
+    // Any words may be a place's name.
+    if line.cut(' ').0 is "paddock" | "lane" { continue }
 
     expect line_refused(index + 1, line) is none
     expect line_refused(index + 1, "{line} {extra}") == index + 1
@@ -186,7 +187,7 @@ test "no word of a name is taken for a comment, and other lines' comments are le
   is_shouted = each(false, true)
   endings = line_endings()
   for index, line in sample_lines() {
-    has_a_name = line.cut(' ').0 is "paddock" | "start" | "gate"
+    has_a_name = line.cut(' ').0 is "paddock" | "lane" | "start" | "gate"
     for ending in endings {
       written = "{if is_shouted { line.upper_ascii() } else { line }}{ending}"
       word = written.words().first_where(word => word.has('#')) else continue
@@ -409,7 +410,7 @@ test "a closure that's unclear or misplaced is refused" {
     == "14: \"May\" isn't a date such as 2027-03-01"
   expect complaint("cover 0", "closed 2027-03-02 to 2027-03-01")
     == "14: the closure ends before it begins"
-  misplaced = "closed has to be under one paddock"
+  misplaced = "closed has to be under one paddock or lane"
   expect complaint("start home", "closed") == "3: {misplaced}"
   expect complaint("water no", "water no\nevery paddock\nclosed") == "19: {misplaced}"
 }
@@ -426,5 +427,44 @@ test "walk is given once, anywhere, as a whole number from 1 to 1000" {
   for text in ["0", "1001", "-1", "2.5", "2 gates", "", "99999999999999999999"] {
     expect complaint("cover 0", "walk {text}")
       == "14: walk needs a whole number from 1 to 1000, but found \"{text}\""
+  }
+}
+
+test "lanes are numbered after the paddocks, and keep their order in the file" {
+  lanes = "walk 2\nLane Main  Race\nclosed\ngate main race, Track\n"
+  middle = "lane Track\ngate Home, Track\npaddock River Flat\nclosed"
+  farm = parse(lanes + sample.replace("paddock River Flat", middle) + "\n{defaults}")
+  expect farm.paddocks == parse(sample).paddocks and farm.start == 0
+  expect farm.lanes == ["Main Race", "Track"] and farm.file_order == [1, 3, 0, 2]
+  expect farm.gates.map(gate => (gate.one, gate.other)) == [(2, 3), (1, 0), (0, 3)]
+  expect farm.closed_on(0) == Set.of([Size(1), 2])
+}
+
+test "a lane is refused where only a paddock will do" {
+  expect complaint("start home", "start race\nwalk 2\nlane Race")
+    == "3: the herd has to start in a paddock, not a lane"
+  for keyword in ["area", "cover", "residual", "growth", "water"] {
+    expect complaint("water no", "water no\nevery paddock\nlane Race\nwalk 2\n{keyword} 1")
+      == "21: a lane has only closed lines, but found \"{keyword}\""
+  }
+
+  expect complaint("water no", "water no\nwalk 2\nlane Race\nevery paddock\narea 1") == "accepted"
+  expect complaint("water no", "water no\nwalk 2\nlane Race\nevery paddock\nclosed")
+    == "21: closed has to be under one paddock or lane"
+}
+
+test "a lane needs a walk line, a name of its own and proper gates" {
+  expect complaint("water no", "water no\nlane Race")
+    == "the file has no walk line, which it needs if it has a lane"
+  expect complaint("water no", "lane HOME") == "17: there's already a paddock named \"HOME\""
+  expect complaint("start home", "lane HOME") == "6: there's already a lane named \"Home\""
+  expect complaint("water no", "lane {each("", "A, B", "A\u{1b}[2J")}")
+    == "17: a lane needs a name, with no commas or control characters"
+  for (gate, message) in [
+    ("Race, Rase", "there's no place named \"Rase\""),
+    ("Race, race", "a gate has to join two different places"),
+    ("Race", "a gate needs two places with a comma between them"),
+  ] {
+    expect complaint("water no", "water no\nwalk 1\nlane Race\ngate {gate}") == "20: {message}"
   }
 }

@@ -115,7 +115,10 @@ fn daily_reach(farm: Farm) -> List<Frozen<Reach>> {
 
 fn Reach.new(farm: Farm, neighbors: [List<Size>], closed: Set<Size>) -> Reach {
   Reach {
-    near: List.filled_by(farm.paddocks.size, at => Walks(farm, neighbors, closed, at).ends()),
+    near: List.filled_by(
+      farm.paddocks.size,
+      at => Walks(farm, neighbors, closed, at).ends().filter(end => farm.is_paddock(end)),
+    ),
   }
 }
 
@@ -153,7 +156,9 @@ fn allowances(farm: Farm) -> List<List<Feeds>> {
 
 fn keep_out_of_closed(edit allowance: List<List<Feeds>>, farm: Farm) {
   for day, edit row in allowance {
-    for place in farm.closed_on(day) { row[place] = 0 }
+    for place in farm.closed_on(day) {
+      if farm.is_paddock(place) { row[place] = 0 }
+    }
   }
 }
 

@@ -94,7 +94,7 @@ pub fn Plan.new(take farm: Farm) -> Plan {
   claim result.farm == old farm and result.stays.is_empty()
 
   grass = farm.paddocks.map(paddock => weigh(paddock.cover, paddock))
-  neighbors = walks.neighbors(farm).map(near => near.sorted())
+  neighbors = walks.neighbors(farm).map(near => near.sorted_by(place => farm.file_order[place]))
   first_walks = Walks(farm, neighbors, farm.closed_on(0), farm.start)
   Plan { farm, stays: [], grass, neighbors, walks: first_walks }
 }

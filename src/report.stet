@@ -49,8 +49,8 @@ fn daily_table(plan: Plan) -> Text {
 fn move_text(farm: Farm, from: Size, stay: Stay) -> Text {
   if stay.paddock == from { return "stay" }
 
-  via = stay.via.map(place => farm.paddocks[place].name).join(", ")
-  "from {farm.paddocks[from].name}{if stay.via.is_empty() { "" } else { " via {via}" }}"
+  via = stay.via.map(place => farm.name(place)).join(", ")
+  "from {farm.name(from)}{if stay.via.is_empty() { "" } else { " via {via}" }}"
 }
 
 fn explanation(plan: Plan, shortage: Shortage, is_longest: Bool) -> Text {
@@ -75,11 +75,13 @@ fn explanation(plan: Plan, shortage: Shortage, is_longest: Bool) -> Text {
 fn lack_of_access(plan: Plan) -> Text {
   farm = plan.farm
   limit = if farm.max_gates() == 1 { "1 gate" } else { "{farm.max_gates()} gates" }
+
+  // A file with a lane always has a walk line too.
   has_only_gates = farm.walk is none and farm.closures.is_empty()
   way = if has_only_gates { "gate" } else { "open way of at most {limit}" }
   closed = farm.closed_on(plan.stays.size)
   names = names_where(plan, prospect => prospect.has_grass and prospect.has_water, closed)
-  "No {way} leads from {farm.paddocks[plan.herd()].name} to a paddock that has both grass and "
+  "No {way} leads from {farm.name(plan.herd())} to a paddock that has both grass and "
     + "water that day: {names}."
 }
 
