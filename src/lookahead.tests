@@ -1,5 +1,5 @@
 import ./farm_file
-import ./model { SmallFarm, small_farm }
+import ./model { SmallFarm, either_farm }
 
 // Three paddocks in a row, with the herd in the middle one.
 fn in_a_row(allowance: List<List<u32>>) -> Pasture {
@@ -41,7 +41,7 @@ fn expect_left_open(model: SmallFarm, pasture: Pasture, route: [Size], goal: Siz
 }
 
 test "no route that reaches the goal is ever ruled out" {
-  model = small_farm(each(0..200))
+  model = either_farm(each(0..200), each(false, true))
   var pasture = Pasture(farm_file.parse(model.file()))
   for goal in 1..=min(model.longest([]), 8) {
     expect aim_for(edit pasture, goal)

@@ -1,6 +1,6 @@
 // These tests run the real main on a simulated machine.
 import server/scenarios { CommandResult, run_command, start_command }
-import ./model { small_farm }
+import ./model { either_farm }
 
 const sample = """
   period 2027-03-01 to 2027-03-03
@@ -100,7 +100,7 @@ test "the finest cover, residual or growth sets the decimal places" with scenari
 }
 
 test "what's printed agrees with the model" with scenarios {
-  model = small_farm(each(0..100))
+  model = either_farm(each(0..100), each(false, true))
   with_tool(() => {
     ran = run_command("-", input: model.file())
     var route = List<Size>()

@@ -10,7 +10,15 @@ pub data SmallFarm {
   start: Size,
   fields: List<Field>,
   gates: List<(Size, Size)>,
+
+  // Places after the fields are lanes.
+  walk: Int? = none,
+  file_order: List<Size>,  // every place, in the order that they're written
+  closures: List<Closure> = [],
 }
+
+// A closure with no days is for every day.
+pub data Closure { place: Size, days: (Int, Int)? }
 
 // The figures are chosen so that grass, water and gates are each often what limits the plan.
 pub fn small_farm(seed: Int) -> SmallFarm {
@@ -33,15 +41,64 @@ pub fn small_farm(seed: Int) -> SmallFarm {
     }
   }
 
-  SmallFarm { days, appetite: rng.between(4, 9), start: rng.below(count), fields, gates }
+  file_order: List<Size> = List.filled_by(count, at => at)
+  SmallFarm {
+    days,
+    appetite: rng.between(4, 9),
+    start: rng.below(count),
+    fields,
+    gates,
+    file_order,
+  }
+}
+
+// The same fields, with lanes among them, new gates, a limit on the walk and some closures.
+pub fn walking_farm(seed: Int) -> SmallFarm {
+  var rng = random.new(-1 - seed), farm = small_farm(seed)
+  places = farm.fields.size + rng.below(5)
+  if places > farm.fields.size or rng.chance(0.7) { farm.walk = rng.between(1, 5) }
+  for lane in farm.fields.size..places { farm.file_order.insert(rng.below(lane + 1), lane) }
+  farm.gates.clear()
+  for place in 0..places {
+    for other in 0..place {
+      if rng.chance(if place < farm.fields.size { 0.25 } else { 0.45 }) {
+        farm.gates.push((place, other))
+      }
+    }
+
+    while rng.chance(0.3) {
+      first = rng.between(-3, farm.days)
+      days = if rng.chance(0.1) { none } else { some((first, first + rng.below(4))) }
+      farm.closures.push(Closure { place, days })
+    }
+  }
+
+  rng.shuffle(edit farm.gates)
+  farm
+}
+
+pub fn either_farm(seed: Int, has_walks: Bool) -> SmallFarm {
+  if has_walks { walking_farm(seed) } else { small_farm(seed) }
+}
+
+pub fn SmallFarm.name(self, place: Size) -> Text {
+  if place < @fields.size { "P{place}" } else { "L{place}" }
 }
 
 pub fn SmallFarm.file(self) -> Text {
   var text = "period 2027-03-01 to 2027-03-{@days.zero_pad(2)}\n"
   text.add("appetite {@appetite}\nstart P{@start}\n")
-  for (a, b) in @gates { text.add("gate P{a}, P{b}\n") }
-  for at, field in @fields {
-    text.add("paddock P{at}\narea {field.area}\ncover {field.cover}\nresidual {field.residual}\n")
+  if @walk is some(limit) { text.add("walk {limit}\n") }
+  for (a, b) in @gates { text.add("gate {@name(a)}, {@name(b)}\n") }
+  for at in @file_order {
+    text.add("{if at < @fields.size { "paddock" } else { "lane" }} {@name(at)}\n")
+    for closure in @closures.filter(closure => closure.place == at) {
+      dates = closure.days.map(((first, last)) => " {date_of(first)} to {date_of(last)}")
+      text.add("closed{dates else ""}\n")
+    }
+
+    field = @fields.get(at) else continue
+    text.add("area {field.area}\ncover {field.cover}\nresidual {field.residual}\n")
     for day in 0..@days {
       date = date_of(day)
       text.add("growth {field.growth[day]} from {date}\n")
@@ -68,11 +125,42 @@ pub fn SmallFarm.has_grass(self, route: [Size], to: Size) -> Bool {
   @sixths(route + [to], to) >= 6 * @fields[to].residual
 }
 
+fn SmallFarm.is_closed(self, place: Size, day: Int) -> Bool {
+  @closures.any(closure => {
+    (first, last) = closure.days else (day, day)
+    closure.place == place and first <= day <= last
+  })
+}
+
+// Returns every open way within the limit that begins with these places and ends in `to`. One that
+// came to a place twice would only be longer.
+fn SmallFarm.ways(self, begun: [Size], to: Size, day: Int) -> List<List<Size>> {
+  here = begun[begun.size - 1]
+  if here == to { return [copy begun] }
+  if begun.size > (@walk else 1) { return [] }
+
+  @file_order.flat_map(next => {
+    has_gate = @gates.has((here, next)) or @gates.has((next, here))
+    if not has_gate or begun.has(next) or @is_closed(next, day) { return List<List<Size>>() }
+    @ways(begun + [next], to, day)
+  })
+}
+
+// Returns the way to print, with both its ends.
+pub fn SmallFarm.best_way(self, from: Size, to: Size, day: Int) -> List<Size>? {
+  if @is_closed(to, day) { return none }
+
+  @ways([from], to, day).min_by(way => {
+    positions = way.map(place => @file_order.find(place) else panic("every place is written"))
+    (way.count(place => place < @fields.size), way.size, positions)
+  })
+}
+
 pub fn SmallFarm.allows(self, route: [Size], to: Size) -> Bool {
   from = route.last() else @start
-  (from == to or @gates.has((from, to)) or @gates.has((to, from)))
-    and @fields[to].water[route.size]
+  @fields[to].water[route.size]
     and @has_grass(route, to)
+    and @best_way(from, to, route.size) is not none
 }
 
 // Tries every way of going on from the route, and returns the most days that any of them fills.
@@ -90,7 +178,12 @@ pub fn SmallFarm.row(self, route: [Size]) -> Text {
   day = route.size - 1
   at = route[day]
   from = route[..day].last() else @start
-  move = if from == at { "stay" } else { "from P{from}" }
+  move = match @best_way(from, at, day) else panic("the route is safe") {
+    [_] => "stay"
+    [_, _] => "from P{from}"
+    way => "from P{from} via {way[1..way.size - 1].map(place => @name(place)).join(", ")}"
+  }
+
   before = @sixths(route[..day], at) / 6 + @fields[at].growth[day]
   "{date_of(day)} P{at} {move} {before} {@sixths(route, at) / 6} {@fields[at].residual}"
 }
@@ -100,12 +193,19 @@ pub fn SmallFarm.shortage(self, route: [Size]) -> Text {
   var dry = List<Text>(), cut_off = List<Text>()
   for at, field in @fields {
     if not @has_grass(route, at) { continue }
-    if field.water[route.size] { cut_off.push("P{at}") } else { dry.push("P{at}") }
+    mark = if @is_closed(at, route.size) { " (closed)" } else { "" }
+    if field.water[route.size] { cut_off.push("P{at}{mark}") } else { dry.push("P{at}") }
+  }
+
+  way = match @walk {
+    none if @closures.is_empty() => "gate"
+    none | some(1) => "open way of at most 1 gate"
+    some(limit) => "open way of at most {limit} gates"
   }
 
   ran_out = "ran out on {date_of(route.size)}."
   if not cut_off.is_empty() {
-    "Access {ran_out}\nNo gate leads from P{route.last() else @start} to a paddock that has both "
+    "Access {ran_out}\nNo {way} leads from P{route.last() else @start} to a paddock that has both "
       + "grass and water that day: {cut_off.join(", ")}."
   } else if not dry.is_empty() {
     "Water {ran_out}\nThe only paddocks with enough grass are dry that day: {dry.join(", ")}."
@@ -114,4 +214,6 @@ pub fn SmallFarm.shortage(self, route: [Size]) -> Text {
   }
 }
 
-fn date_of(day: Int) -> Text { "2027-03-{(day + 1).zero_pad(2)}" }
+fn date_of(day: Int) -> Text {
+  if day < 0 { "2027-02-{29 + day}" } else { "2027-03-{(day + 1).zero_pad(2)}" }
+}

@@ -1,4 +1,6 @@
+import random
 import ./farm_file
+import ./model { Closure, Field, SmallFarm }
 
 // A day's feed takes 100 off A's cover, and a third of that off B's.
 const sample = """
@@ -83,4 +85,51 @@ test "a longer walk may pass through a dry and bare paddock, but not a closed on
   closed = walking.replace("area 3", "area 3\nclosed 2027-03-02 to 2027-03-02")
   expect safe_days(closed, [2, 0]) == 1
   expect safe_days(closed, [0, 0, 2]) == 3
+}
+
+// Paddocks and lanes on a grid, where many ways tie, and the shortest often tramples the most.
+fn grid(seed: Int) -> SmallFarm {
+  var rng = random.new(seed), cells: List<Size> = List.filled_by(16, at => at)
+  rng.shuffle(edit cells)
+  var gates = List<(Size, Size)>()
+  for at, place in cells {
+    if at % 4 > 0 and rng.chance(0.9) { gates.push((place, cells[at - 1])) }
+    if at >= 4 and rng.chance(0.9) { gates.push((place, cells[at - 4])) }
+  }
+
+  rng.shuffle(edit gates)
+  paddocks = rng.between(4, 12)
+  var file_order: List<Size> = List.filled_by(paddocks, at => at)
+  for lane in paddocks..16 { file_order.insert(rng.below(lane + 1), lane) }
+  SmallFarm {
+    days: 1,
+    appetite: 1,
+    start: rng.below(paddocks),
+    fields: List.filled(paddocks, Field {
+      area: 1,
+      cover: 9,
+      residual: 1,
+      growth: [0],
+      water: [true],
+    }),
+    gates,
+    walk: rng.between(2, 9),
+    file_order,
+    closures: List.filled_by(rng.below(3), _ => Closure { place: rng.below(16), days: none }),
+  }
+}
+
+test "the herd takes the best of all the open ways, if there is one" {
+  model = grid(each(0..500))
+  farm = farm_file.parse(model.file())
+  for to in 0..model.fields.size {
+    var plan = Plan(farm)
+    best = model.best_way(model.start, to, 0)
+    expect plan.graze(to) == (best is not none)
+    if best is some(way) {
+      passed = way.filter(place => place != model.start and place != to)
+      expect plan.stays[0].via.map(place => copy farm.name(place))
+        == passed.map(place => model.name(place))
+    }
+  }
 }
