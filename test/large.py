@@ -7,7 +7,7 @@ import math
 import os
 import random
 import subprocess
-from dataclasses import dataclass
+from dataclasses import dataclass, field
 from fractions import Fraction
 
 APPETITE = 1000
@@ -22,21 +22,59 @@ class Paddock:
     water: list
 
 
+# The places are numbered, with the lanes last. `closures` has a place, a first day and a last.
+@dataclass
+class Layout:
+    paddocks: int
+    gates: set
+    lanes: int = 0
+    walk: int = 1
+    closures: list = field(default_factory=list)
+
+    def name(self, place):
+        return f"P{place}" if place < self.paddocks else f"L{place}"
+
+    def closed_on(self, day):
+        return {place for place, first, last in self.closures if first <= day <= last}
+
+    def in_reach(self, herd, day):
+        closed, reached = self.closed_on(day), {herd}
+        for _ in range(self.walk):
+            more = {end for gate in self.gates if reached & set(gate) for end in gate} - closed
+            if more <= reached:
+                break
+            reached |= more
+        return sorted(at for at in reached - {herd} if at < self.paddocks)
+
+
 def date(day):
     return datetime.date(2027, 3, 1) + datetime.timedelta(day)
 
 
-def grid_gates(side):
+def grid(side):
     across = {(at, at + 1) for at in range(side * side) if (at + 1) % side}
-    return across | {(at, at + side) for at in range(side * side - side)}
+    return Layout(side * side, across | {(at, at + side) for at in range(side * side - side)})
 
 
-def hidden_route(rng, gates, days):
+# A ring of lanes with four paddocks on each, some gates between those, and a closure most days.
+def along_lanes(rng, paddocks, walk, days):
+    lanes = paddocks // 4
+    gates = {(at, paddocks + at // 4) for at in range(paddocks)}
+    gates |= {(paddocks + lane, paddocks + (lane + 1) % lanes) for lane in range(lanes)}
+    gates |= {(at, at + 1) for at in range(paddocks - 1) if rng.random() < 0.3}
+    first_days = [rng.randrange(days) for _ in range(days // 2)]
+    closures = [(rng.randrange(paddocks + lanes), day, day + rng.randrange(15)) for day in first_days]
+    return Layout(paddocks, gates, lanes, walk, closures)
+
+
+def hidden_route(rng, layout, days):
     route, herd, last_grazed = [], 0, {}
     for day in range(days):
-        if rng.random() < 0.4:
-            near = sorted(a + b - herd for a, b in gates if herd in (a, b))
+        if rng.random() < 0.4 or herd in layout.closed_on(day):
+            near = layout.in_reach(herd, day) or [herd]
             herd = min(near, key=lambda at: last_grazed.get(at, -99) + 20 * rng.random())
+        # If the herd is shut in, its paddock has to be open after all.
+        layout.closures = [c for c in layout.closures if not (c[0] == herd and c[1] <= day <= c[2])]
         route.append(herd)
         last_grazed[herd] = day
     return route
@@ -57,12 +95,20 @@ def paddock_for(rng, at, route, drought):
     return Paddock(area, cover, growth, water)
 
 
-def farm_file(paddocks, gates, days):
+def closed_lines(layout, place):
+    spans = [(first, last) for at, first, last in layout.closures if at == place]
+    return [f"closed {date(first)} to {date(last)}" for first, last in spans]
+
+
+def farm_file(paddocks, layout, days):
     lines = [f"period {date(0)} to {date(days - 1)}", f"appetite {APPETITE}", "start P0"]
-    lines += [f"gate P{a}, P{b}" for a, b in sorted(gates)]
+    lines += [f"walk {layout.walk}"] if layout.lanes else []
+    lines += [f"gate {layout.name(a)}, {layout.name(b)}" for a, b in sorted(layout.gates)]
+    for lane in range(layout.paddocks, layout.paddocks + layout.lanes):
+        lines += [f"lane {layout.name(lane)}"] + closed_lines(layout, lane)
     for at, paddock in enumerate(paddocks):
         lines += [f"paddock P{at}", f"area {float(paddock.area)}", f"cover {paddock.cover}"]
-        lines.append(f"residual {RESIDUAL}")
+        lines += [f"residual {RESIDUAL}"] + closed_lines(layout, at)
         water = ["yes" if is_wet else "no" for is_wet in paddock.water]
         for keyword, values in [("growth", paddock.growth), ("water", water)]:
             for day, value in enumerate(values):
@@ -71,14 +117,24 @@ def farm_file(paddocks, gates, days):
     return "\n".join(lines)
 
 
-def replay(rows, paddocks, gates):
+def follow(move, herd, at, layout, day):
+    via = [int(name.strip("PL,")) for name in move[3:]]
+    names = ", ".join(map(layout.name, via))
+    expected = "stay" if at == herd else f"from P{herd} via {names}" if via else f"from P{herd}"
+    assert " ".join(move) == expected, (day, move)
+    assert len(via) < layout.walk and not layout.closed_on(day) & {*via, at}, (day, move)
+    if at != herd:
+        for a, b in zip([herd] + via, via + [at]):
+            assert (a, b) in layout.gates or (b, a) in layout.gates, (day, move)
+
+
+def replay(rows, paddocks, layout):
     herd, covers = 0, [paddock.cover for paddock in paddocks]
     for day, row in enumerate(rows):
         shown_date, name, *move, before, after, residual = row.split()
         at = int(name[1:])
         assert shown_date == str(date(day)), row
-        assert move == (["stay"] if at == herd else ["from", f"P{herd}"]), row
-        assert at == herd or (min(at, herd), max(at, herd)) in gates, row
+        follow(move, herd, at, layout, day)
         assert paddocks[at].water[day], row
         covers = [cover + paddock.growth[day] for cover, paddock in zip(covers, paddocks)]
         assert int(before) == math.floor(covers[at]), row
@@ -88,23 +144,24 @@ def replay(rows, paddocks, gates):
         herd = at
 
 
-def check(seed, side, days):
-    print(f"seed {seed}: {side * side} paddocks, {days} days", flush=True)
+def check(seed, layout, days):
+    print(f"seed {seed}: {layout.paddocks} paddocks, walk {layout.walk}, {days} days", flush=True)
     rng = random.Random(seed)
-    gates = grid_gates(side)
-    route = hidden_route(rng, gates, days)
+    route = hidden_route(rng, layout, days)
     first_dry_day = rng.randrange(days // 2, days - 14)
     drought = range(first_dry_day, first_dry_day + 14)
-    paddocks = [paddock_for(rng, at, route, drought) for at in range(side * side)]
-    text = farm_file(paddocks, gates, days)
+    paddocks = [paddock_for(rng, at, route, drought) for at in range(layout.paddocks)]
+    text = farm_file(paddocks, layout, days)
     ran = subprocess.run([os.environ["PROGRAM"], "-"], input=text, capture_output=True, text=True)
     assert ran.returncode == 0, ran.stdout[-400:] + ran.stderr
     rows = ran.stdout.splitlines()[1:-2]
     assert len(rows) == days
-    replay(rows, paddocks, gates)
+    replay(rows, paddocks, layout)
 
 
 for seed in range(5):
-    check(seed, side=4, days=90)
-    check(seed, side=7, days=365)
-check(0, side=15, days=1096)
+    check(seed, grid(4), days=90)
+    check(seed, grid(7), days=365)
+check(0, grid(15), days=1096)
+for seed, walk in enumerate([2, 4, 10, 1000]):
+    check(seed, along_lanes(random.Random(seed), 100, walk, days=365), days=365)
