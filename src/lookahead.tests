@@ -3,8 +3,13 @@ import ./model { SmallFarm, either_farm }
 
 // Three paddocks in a row, with the herd in the middle one.
 fn in_a_row(allowance: List<List<u32>>) -> Pasture {
-  reach = List.filled(allowance.size, Frozen.of(Reach { near: [[0, 1], [1, 0, 2], [2, 1]] }))
-  Pasture { start: 1, paddocks: 3, reach, allowance }
+  reach = List.filled(allowance.size, through_one_gate([[0, 1], [1, 0, 2], [2, 1]]))
+  Pasture { start: 1, paddocks: 3, has_long_walks: false, reach, allowance }
+}
+
+fn through_one_gate(near: List<List<Size>>) -> Frozen<Reach> {
+  gates = near.map(others => others.map(other => u16(Int(other != others[0]))))
+  Frozen.of(Reach { near, gates })
 }
 
 test "a paddock is closed before the herd could get there, and once it has no way out" {
@@ -18,7 +23,7 @@ test "a paddock is closed before the herd could get there, and once it has no wa
 
 test "a paddock is closed once the herd couldn't leave it on the next morning" {
   var pasture = in_a_row([[9, 9, 9], [9, 9, 9], [0, 9, 0]])
-  pasture.reach[2] = Frozen.of(Reach { near: [[0, 1], [1, 0], [2]] })
+  pasture.reach[2] = through_one_gate([[0, 1], [1, 0], [2]])
   expect aim_for(edit pasture, 3)
   expect pasture.allowance == [[9, 9, 9], [9, 9, 0], [0, 9, 0]]
 }

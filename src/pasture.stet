@@ -12,12 +12,14 @@ import ./walks { Walks }
 pub type Feeds = u32
 
 // The moves that can be made on one morning. `near` has, for each paddock, itself and then those
-// that the herd could walk to, nearest first. Their order breaks ties in the search.
-pub data Reach { near: List<List<Size>> }
+// that the herd could walk to, nearest first. Their order breaks ties in the search. `gates`
+// has the length of each of those walks.
+pub data Reach { near: List<List<Size>>, gates: List<List<u16>> }
 
 pub data Pasture {
   start: Size,
   paddocks: Size,
+  has_long_walks: Bool,        // whether a move may go through more than one gate
   reach: List<Frozen<Reach>>,  // for each day
 
   // The herd may graze a paddock on a day if it has so far taken fewer feeds from it than
@@ -97,7 +99,13 @@ pub fn Pasture.new(farm: Farm) -> Pasture {
 
   var allowance = allowances(farm)
   keep_out_of_closed(edit allowance, farm)
-  Pasture { start: farm.start, paddocks: farm.paddocks.size, reach: daily_reach(farm), allowance }
+  Pasture {
+    start: farm.start,
+    paddocks: farm.paddocks.size,
+    has_long_walks: farm.max_gates() > 1,
+    reach: daily_reach(farm),
+    allowance,
+  }
 }
 
 // Days share a Reach until a place is closed or opened.
@@ -114,12 +122,15 @@ fn daily_reach(farm: Farm) -> List<Frozen<Reach>> {
 }
 
 fn Reach.new(farm: Farm, neighbors: [List<Size>], closed: Set<Size>) -> Reach {
-  Reach {
-    near: List.filled_by(
-      farm.paddocks.size,
-      at => Walks(farm, neighbors, closed, at).ends().filter(end => farm.is_paddock(end)),
-    ),
+  var reach = Reach { near: [], gates: [] }
+  for at in 0..farm.paddocks.size {
+    from_here = Walks(farm, neighbors, closed, at)
+    near = from_here.ends().filter(end => farm.is_paddock(end))
+    reach.gates.push(near.map(end => u16(from_here.gates_to(end))))
+    reach.near.push(near)
   }
+
+  reach
 }
 
 fn allowances(farm: Farm) -> List<List<Feeds>> {

@@ -127,3 +127,18 @@ test "a plan that's called the longest after one sweep isn't beaten by more" {
     expect sweep.run(Pasture(farm), edit tolls, 64).route.size <= hasty.plan.stays.size
   }
 }
+
+// B is nearest to A, then C, and then D.
+const along_a_lane = "walk 9; lane 1; lane 2; lane 3; gate 3, D; gate 2, C; gate 1, B; gate 1, A; "
+  + "gate 1, 2; gate 2, 3; paddock A; cover 0; paddock D; cover 9; paddock C; cover 3; paddock B; cover 2"
+
+test "the herd makes few moves, and then short walks, even if there's more grass further off" {
+  expect find_plan(farm_of(2, [along_a_lane]), plenty).names() == "BB"
+  expect find_plan(farm_of(3, [along_a_lane]), plenty).names() == "CCC"
+  expect find_plan(farm_of(4, [along_a_lane]), plenty).names() == "DDDD"
+}
+
+test "a walk is as long as the way that's printed, and not a short cut through a paddock" {
+  farm = farm_of(3, [along_a_lane, "paddock E; cover 0; gate A, E; gate E, D"])
+  expect find_plan(farm, plenty).names() == "CCC"
+}

@@ -8,6 +8,11 @@ import ./routes { feeds_from, herd_after }
 import ./tolls { Tolls }
 
 const move_cost = 100
+const gate_cost = 3
+const max_walk_cost = 60
+
+// More than all the gates that a plan could go through, at 1000 a day for 10,000 years.
+const overriding_cost = 1 << 32
 
 pub data Sweep {
   route: List<Size>,      // the cheapest of the longest routes that were found
@@ -111,7 +116,8 @@ fn Beam.arrivals(self, pasture: Pasture, edit tolls: Tolls, day: Size, to: Size)
 
   allowance = pasture.allowance[day][to]
   var arrivals = List<Arrival>()
-  for from in pasture.reach[day].near[to] {
+  for index, from in pasture.reach[day].near[to] {
+    gates = pasture.reach[day].gates[to][index]
     for rank, way in @ways[from] {
       invariant every better in 0..rank {
         if can_enter(@ways, from, better, pasture, day, to) { lists(arrivals, from, better) }
@@ -119,13 +125,21 @@ fn Beam.arrivals(self, pasture: Pasture, edit tolls: Tolls, day: Size, to: Size)
 
       if way.eaten[to] >= allowance { continue }
 
-      // Staying is free. A move costs less if there's more to eat, since the next is further off.
-      cost = if from == to { 0 } else { move_cost + move_cost / Int(allowance - way.eaten[to]) }
+      feeds_left = allowance - way.eaten[to]
+      cost = if from == to { 0 } else { cost_of_move(pasture, tolls, gates, feeds_left) }
       arrivals.push(Arrival { from, rank, cost: way.cost + cost + tolls.charge(day, to) })
     }
   }
 
   arrivals
+}
+
+fn cost_of_move(pasture: Pasture, tolls: Tolls, gates: Int, feeds_left: Int) -> Int {
+  // Until there are tolls to weigh them against, few moves come strictly before short walks.
+  if pasture.has_long_walks and not tolls.is_raised { return overriding_cost + gates }
+
+  // A move costs less if there's more to eat, since the next is further off.
+  move_cost + move_cost / feeds_left + min(gate_cost * (gates - 1), max_walk_cost)
 }
 
 // Two ways that have eaten the same have the same future, so only the cheaper one is kept.

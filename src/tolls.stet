@@ -8,7 +8,7 @@ import ./pasture { Pasture }
 const rise = 40
 const max_jitter = 50
 
-pub type Tolls { by_day: List<List<Int>>, is_raised: Bool = false, rng: random.Rng }
+pub type Tolls { by_day: List<List<Int>>, pub readonly is_raised: Bool = false, rng: random.Rng }
 
 // The seed is fixed, so that a farm always gets the same plan.
 pub fn Tolls.new(pasture: Pasture) -> Tolls {
