@@ -91,6 +91,7 @@ fn longest_route(take pasture: Pasture, max_work: Int) -> (List<Size>, Bool) {
     work += found.work
     if work >= max_work { return (best, false) }
     tolls.raise(found.eaten_out, found.route.size)
+    if pasture.has_long_walks { tolls.save_a_refuge(pasture, found.route.size) }
     sweeps += 1
     if sweeps % sweeps_per_width == 0 { width *= 2 }
   }

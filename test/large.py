@@ -165,3 +165,9 @@ for seed in range(5):
 check(0, grid(15), days=1096)
 for seed, walk in enumerate([2, 4, 10, 1000]):
     check(seed, along_lanes(random.Random(seed), 100, walk, days=365), days=365)
+
+# Two floods close every lane, so the herd has to be where there's grass enough to sit each one out.
+for seed, walk in [(0, 5), (6, 5), (2, 1000)]:
+    flooded = along_lanes(random.Random(seed), 100, walk, days=365)
+    flooded.closures = [(lane, day, day + 15) for day in [100, 250] for lane in range(100, 125)]
+    check(seed, flooded, days=365)
