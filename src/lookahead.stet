@@ -16,13 +16,14 @@ pub fn aim_for(edit pasture: Pasture, goal: Size) -> Bool {
   // The search's limit doesn't count this work, so it mustn't grow with the days after the goal.
   claim cost.steps() <= 5 * steps_in_days((old pasture).reach[..goal])
 
+  proof each_day_has_every_paddock(pasture, goal)
   close_unreachable(edit pasture, goal)
   close_dead_ends(edit pasture, goal)
   has_enough_feeds(pasture, goal)
 }
 
 fn close_unreachable(edit pasture: Pasture, goal: Size) {
-  proved require pasture.is_valid()
+  proved require pasture.is_valid(), goal <= pasture.days()
   claim pasture.narrows(old pasture, 0) and pasture.reach == old pasture.reach
   claim cost.steps() <= steps_in_days(pasture.reach[..goal])
 
@@ -48,7 +49,7 @@ fn close_unreachable(edit pasture: Pasture, goal: Size) {
 }
 
 fn close_dead_ends(edit pasture: Pasture, goal: Size) {
-  proved require pasture.is_valid()
+  proved require pasture.is_valid(), 1 <= goal <= pasture.days()
   claim pasture.narrows(old pasture, goal) and pasture.reach == old pasture.reach
   claim cost.steps() <= steps_in_days(pasture.reach[..goal])
 

@@ -5,9 +5,10 @@ part proofs/pasture
 import ./farm { Farm }
 import ./plan { one_feed, weigh }
 import ./routes {
-  feeds_from, herd_after, is_closed, is_one_move, is_safe_next, is_safe_route, spare_grass,
+  feeds_from, has_gate, herd_after, is_closed, is_one_move, is_open_way, is_safe_next,
+  is_safe_route, spare_grass,
 }
-import ./walks { Walks }
+import ./walks { Walks, lists_the_gates, reach_every_move }
 
 pub type Feeds = u32
 
@@ -99,33 +100,61 @@ pub fn Pasture.new(farm: Farm) -> Pasture {
 
   var allowance = allowances(farm)
   keep_out_of_closed(edit allowance, farm)
+  reach = daily_reach(farm)
+  prove every day, moves in reach { works_both_ways(moves.near, farm.paddocks.size) } by {
+    moves_work_both_ways(farm, day, moves.near)
+  }
+
   Pasture {
     start: farm.start,
     paddocks: farm.paddocks.size,
     has_long_walks: farm.max_gates() > 1,
-    reach: daily_reach(farm),
+    reach,
     allowance,
   }
 }
 
 // Days share a Reach until a place is closed or opened.
 fn daily_reach(farm: Farm) -> List<Frozen<Reach>> {
+  claim result.size == farm.dates.size
+  claim every day, reach in result { lists_the_moves(farm, day, reach.near) }
+
   neighbors = walks.neighbors(farm)
   var days = List<Frozen<Reach>>()
   for day in 0..farm.dates.size {
-    closed = farm.closed_on(day)
-    is_unchanged = day > 0 and closed == farm.closed_on(day - 1)
-    days.push(if is_unchanged { days[day - 1] } else { Frozen.of(Reach(farm, neighbors, closed)) })
+    invariant days.size == day
+    invariant every done, reach in days { lists_the_moves(farm, done, reach.near) }
+
+    is_unchanged = day > 0 and farm.closed_on(day) == farm.closed_on(day - 1)
+    if is_unchanged {
+      proof lists_the_same_moves(farm, day - 1, day, days[day - 1].near)
+    }
+
+    days.push(if is_unchanged { days[day - 1] } else { Frozen.of(Reach(farm, neighbors, day)) })
   }
 
   days
 }
 
-fn Reach.new(farm: Farm, neighbors: [List<Size>], closed: Set<Size>) -> Reach {
+fn Reach.new(farm: Farm, neighbors: [List<Size>], day: Size) -> Reach {
+  proved require lists_the_gates(neighbors, farm)
+  claim lists_the_moves(farm, day, result.near)
+
   var reach = Reach { near: [], gates: [] }
   for at in 0..farm.paddocks.size {
-    from_here = Walks(farm, neighbors, closed, at)
+    invariant reach.near.size == at
+    invariant every done, near in reach.near { lists_the_moves_to(farm, day, Size(done), near) }
+
+    from_here = Walks(farm, neighbors, day, at)
     near = from_here.ends().filter(end => farm.is_paddock(end))
+    prove every other: Size {
+      from_here.reaches(other) == is_one_move(farm, day, other, at)
+    } by {
+      reach_every_move(from_here, farm, day, at, other)
+      can_be_undone(farm, day, at, other)
+      can_be_undone(farm, day, other, at)
+    }
+
     reach.gates.push(near.map(end => u16(from_here.gates_to(end))))
     reach.near.push(near)
   }
@@ -166,10 +195,33 @@ fn allowances(farm: Farm) -> List<List<Feeds>> {
 }
 
 fn keep_out_of_closed(edit allowance: List<List<Feeds>>, farm: Farm) {
-  for day, edit row in allowance {
-    for place in farm.closed_on(day) {
-      if farm.is_paddock(place) { row[place] = 0 }
+  proved require counts_the_feeds(farm, allowance)
+  claim counts_the_open_feeds(farm, allowance)
+
+  for day in 0..allowance.size {
+    invariant every each_day in 0..allowance.size {
+      every at in 0..farm.paddocks.size {
+        allowance[each_day][at]
+          == if each_day < day and is_closed(farm, each_day, at) {
+            0
+          } else {
+            spare_feeds(farm, each_day, at)
+          }
+      }
     }
+
+    shut(edit allowance[day], farm.closed_on(day))
+  }
+}
+
+fn shut(edit allowance: List<Feeds>, closed: Set<Size>) {
+  claim allowance.size == (old allowance).size
+  claim every at, feeds in allowance {
+    feeds == if closed.has(Size(at)) { 0 } else { (old allowance)[at] }
+  }
+
+  for place in closed {
+    if place < allowance.size { allowance[place] = 0 }
   }
 }
 

@@ -1,7 +1,9 @@
 // The grazing rules. A Plan can only be built here, a day at a time, and can never break them.
 import ./farm { Farm, Figure, Paddock }
-import ./routes { feeds_from, is_closed, is_one_move, is_open_way, is_safe_next, is_safe_route }
-import ./walks { Walks }
+import ./routes {
+  feeds_from, is_best_way, is_closed, is_one_move, is_open_way, is_safe_next, is_safe_route,
+}
+import ./walks { Walks, lists_the_gates, reach_every_move, take_the_best_way }
 
 // A weight of grass, in the units of a cover times the units of an area. Keeping weights and not
 // covers means that a feed is never divided by an area, so nothing is rounded.
@@ -20,6 +22,8 @@ pub type Plan {
   walks: Walks,                      // from the herd's paddock, on the first day that isn't planned
 }
   claim @stays.size <= @farm.dates.size and @grass.size == @farm.paddocks.size
+
+  // The herd never stays in a lane.
   claim every stay in @stays { stay.paddock < @farm.paddocks.size }
 
   // The weights add up.
@@ -54,6 +58,29 @@ pub type Plan {
     } else {
       is_open_way(@farm, day, from, stay.via, stay.paddock)
     }
+  }
+
+  // Whatever else is closed or open, the herd sets foot in no place that a `closed` line covers.
+  claim every day, stay in @stays {
+    every closure in @farm.closures {
+      if stay.paddock == closure.place or stay.via.has(closure.place) {
+        closure.span is some(span)
+          and (@farm.dates[day] < span.first or span.last < @farm.dates[day])
+      }
+    }
+  }
+
+  // No open way would have trampled fewer paddocks, or as few with fewer gates.
+  claim every day, stay in @stays {
+    from = if day == 0 { @farm.start } else { @stays[day - 1].paddock }
+    is_best_way(@farm, day, from, stay.via, stay.paddock)
+  }
+
+  // The walks that are kept at hand are never stale.
+  claim lists_the_gates(@neighbors, @farm)
+  claim if @stays.size < @farm.dates.size {
+    herd = if @stays.size == 0 { @farm.start } else { @stays[@stays.size - 1].paddock }
+    @walks.are_from(@farm, @stays.size, herd)
   }
 
 // The weight of grass in a paddock after this many days: what it began with, plus what has grown,
@@ -95,7 +122,7 @@ pub fn Plan.new(take farm: Farm) -> Plan {
 
   grass = farm.paddocks.map(paddock => weigh(paddock.cover, paddock))
   neighbors = walks.neighbors(farm).map(near => near.sorted_by(place => farm.file_order[place]))
-  first_walks = Walks(farm, neighbors, farm.closed_on(0), farm.start)
+  first_walks = Walks(farm, neighbors, 0, farm.start)
   Plan { farm, stays: [], grass, neighbors, walks: first_walks }
 }
 
@@ -134,6 +161,7 @@ pub fn Plan.prospect(self, at: Size) -> Prospect {
 
   paddock = @farm.paddocks[at]
   day = @stays.size
+  proof reach_every_move(@walks, @farm, day, @herd(), at)
   grown = @grass[at] + weigh(paddock.growth[day], paddock)
   Prospect {
     has_grass: grown - one_feed(@farm) >= weigh(paddock.residual, paddock),
@@ -159,6 +187,7 @@ pub fn Plan.graze(edit self, at: Size) -> Bool {
   if not @prospect(at).is_safe() { return false }
 
   day = @stays.size
+  proof take_the_best_way(@walks, @farm, day, @herd(), at)
   var grass = List.filled_by(@grass.size, each => {
     @grass[each] + weigh(@farm.paddocks[each].growth[day], @farm.paddocks[each])
   })
@@ -166,9 +195,7 @@ pub fn Plan.graze(edit self, at: Size) -> Bool {
   grass[at] -= one_feed(@farm)
   @stays.push(Stay { paddock: at, via: @walks.via(at), grass_left: grass[at] })
   @grass = grass
-  if day + 1 < @farm.dates.size {
-    @walks = Walks(@farm, @neighbors, @farm.closed_on(day + 1), at)
-  }
+  if day + 1 < @farm.dates.size { @walks = Walks(@farm, @neighbors, day + 1, at) }
 
   true
 }

@@ -9,6 +9,7 @@ pub spec fn is_safe_route(farm: Farm, route: [Size]) -> Bool {
 // Whether the herd may graze this paddock on the day after the route.
 pub spec fn is_safe_next(farm: Farm, route: [Size], to: Size) -> Bool {
   route.size < farm.dates.size
+    and herd_after(farm.start, route) < farm.paddocks.size
     and to < farm.paddocks.size
     and is_one_move(farm, route.size, herd_after(farm.start, route), to)
     and not is_closed(farm, route.size, to)
@@ -32,6 +33,24 @@ pub spec fn is_open_way(farm: Farm, day: Int, from: Size, via: [Size], to: Size)
       has_gate(farm, if at == 0 { from } else { via[at - 1] }, place)
         and not is_closed(farm, day, place)
     }
+}
+
+// Whether no open way passes through fewer paddocks, or through as few with fewer gates.
+pub spec fn is_best_way(farm: Farm, day: Int, from: Size, via: [Size], to: Size) -> Bool {
+  opaque
+  if from == to { return via.size == 0 }
+  is_open_way(farm, day, from, via, to) and every other: List<Size> {
+    if is_open_way(farm, day, from, other, to) { is_no_worse(farm, via, other) }
+  }
+}
+
+pub spec fn is_no_worse(farm: Farm, via: [Size], other: [Size]) -> Bool {
+  paddocks_among(farm, via) < paddocks_among(farm, other)
+    or (paddocks_among(farm, via) == paddocks_among(farm, other) and via.size <= other.size)
+}
+
+pub spec fn paddocks_among(farm: Farm, places: [Size]) -> Int {
+  places.count(place => place < farm.paddocks.size)
 }
 
 pub spec fn has_gate(farm: Farm, from: Int, to: Int) -> Bool {

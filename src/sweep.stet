@@ -106,6 +106,7 @@ fn Beam.next_ways(edit self, pasture: Pasture, edit tolls: Tolls, day: Size) -> 
 }
 
 fn Beam.arrivals(self, pasture: Pasture, edit tolls: Tolls, day: Size, to: Size) -> List<Arrival> {
+  proved require pasture.is_valid()
   claim every arrival in result {
     can_enter(@ways, arrival.from, arrival.rank, pasture, day, to)
   }

@@ -99,3 +99,10 @@ spec fn steps_in_a_day(near: [List<Size>]) -> Int { 1 + near.sum(others => 1 + o
 spec fn steps_in_days(days: [Frozen<Reach>]) -> Int {
   days.sum(reach => steps_in_a_day(reach.near))
 }
+
+proof fn each_day_has_every_paddock(pasture: Pasture, days: Int) {
+  require pasture.is_valid(), 0 <= days <= pasture.reach.size
+  claim steps_in_days(pasture.reach[..days]) >= days * (1 + pasture.paddocks)
+
+  if days > 0 { each_day_has_every_paddock(pasture, days - 1) }
+}

@@ -2,9 +2,56 @@
 part of pasture
 
 spec fn lists_the_moves(farm: Farm, day: Int, near: [List<Size>]) -> Bool {
-  near.size == farm.paddocks.size and every at in 0..near.size {
-    every other: Size {
-      near[at].has(other) == (other < near.size and is_one_move(farm, day, other, Size(at)))
+  near.size == farm.paddocks.size
+    and every to in 0..near.size { lists_the_moves_to(farm, day, Size(to), near[to]) }
+}
+
+spec fn lists_the_moves_to(farm: Farm, day: Int, to: Size, near: [Size]) -> Bool {
+  every from: Size {
+    near.has(from) == (from < farm.paddocks.size and is_one_move(farm, day, from, to))
+  }
+}
+
+proof fn can_be_undone(farm: Farm, day: Int, from: Size, to: Size) {
+  claim if is_one_move(farm, day, from, to) { is_one_move(farm, day, to, from) }
+
+  unfold is_one_move(farm, day, from, to)
+  prove every via: List<Size> {
+    if is_open_way(farm, day, from, via, to) { is_one_move(farm, day, to, from) }
+  } by {
+    prove is_open_way(farm, day, to, via.reversed(), from)
+    unfold is_one_move(farm, day, to, from)
+  }
+}
+
+proof fn moves_work_both_ways(farm: Farm, day: Int, near: [List<Size>]) {
+  require lists_the_moves(farm, day, near)
+  claim works_both_ways(near, farm.paddocks.size)
+
+  prove every at in 0..near.size {
+    every other in near[at] { other < near.size and near[other].has(Size(at)) }
+  } by {
+    can_be_undone(farm, day, other, Size(at))
+  }
+}
+
+proof fn lists_the_same_moves(farm: Farm, day: Int, other_day: Int, near: [List<Size>]) {
+  require every place: Size {
+    is_closed(farm, day, place) == is_closed(farm, other_day, place)
+  }
+
+  require lists_the_moves(farm, day, near)
+  claim lists_the_moves(farm, other_day, near)
+
+  prove every from: Size {
+    every to: Size {
+      is_one_move(farm, day, from, to) == is_one_move(farm, other_day, from, to)
+    }
+  } by {
+    unfold is_one_move(farm, day, from, to)
+    unfold is_one_move(farm, other_day, from, to)
+    prove every via: List<Size> {
+      is_open_way(farm, day, from, via, to) == is_open_way(farm, other_day, from, via, to)
     }
   }
 }
@@ -14,6 +61,16 @@ spec fn counts_the_feeds(farm: Farm, allowance: [List<Feeds>]) -> Bool {
     and (every row in allowance { row.size == farm.paddocks.size })
     and every day in 0..allowance.size {
       every at in 0..farm.paddocks.size { allowance[day][at] == spare_feeds(farm, day, at) }
+    }
+}
+
+spec fn counts_the_open_feeds(farm: Farm, allowance: [List<Feeds>]) -> Bool {
+  allowance.size == farm.dates.size
+    and (every row in allowance { row.size == farm.paddocks.size })
+    and every day in 0..allowance.size {
+      every at in 0..farm.paddocks.size {
+        allowance[day][at] == if is_closed(farm, day, at) { 0 } else { spare_feeds(farm, day, at) }
+      }
     }
 }
 
