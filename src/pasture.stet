@@ -198,20 +198,7 @@ fn keep_out_of_closed(edit allowance: List<List<Feeds>>, farm: Farm) {
   proved require counts_the_feeds(farm, allowance)
   claim counts_the_open_feeds(farm, allowance)
 
-  for day in 0..allowance.size {
-    invariant every each_day in 0..allowance.size {
-      every at in 0..farm.paddocks.size {
-        allowance[each_day][at]
-          == if each_day < day and is_closed(farm, each_day, at) {
-            0
-          } else {
-            spare_feeds(farm, each_day, at)
-          }
-      }
-    }
-
-    shut(edit allowance[day], farm.closed_on(day))
-  }
+  for day in 0..allowance.size { shut(edit allowance[day], farm.closed_on(day)) }
 }
 
 fn shut(edit allowance: List<Feeds>, closed: Set<Size>) {

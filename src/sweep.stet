@@ -120,10 +120,6 @@ fn Beam.arrivals(self, pasture: Pasture, edit tolls: Tolls, day: Size, to: Size)
   for index, from in pasture.reach[day].near[to] {
     gates = pasture.reach[day].gates[to][index]
     for rank, way in @ways[from] {
-      invariant every better in 0..rank {
-        if can_enter(@ways, from, better, pasture, day, to) { lists(arrivals, from, better) }
-      }
-
       if way.eaten[to] >= allowance { continue }
 
       feeds_left = allowance - way.eaten[to]

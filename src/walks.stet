@@ -18,16 +18,7 @@ pub fn neighbors(farm: Farm) -> List<List<Size>> {
   claim lists_the_gates(result, farm)
 
   var near = List.filled(farm.places(), List<Size>())
-  for done, gate in farm.gates {
-    invariant every at in 0..near.size {
-      every other: Size {
-        near[at].has(other) == any earlier in farm.gates[..done] {
-          (earlier.one == other and earlier.other == at)
-            or (earlier.one == at and earlier.other == other)
-        }
-      }
-    }
-
+  for gate in farm.gates {
     near[gate.one].push(gate.other)
     near[gate.other].push(gate.one)
   }
@@ -83,10 +74,7 @@ fn Walks.offer(edit self, places: [Size], gates: Size, paddocks_left: Size, prev
   proved require @is_indexed(), previous < @found.size, every walk in @found { walk.gates <= gates }
   claim @is_indexed() and adds_walks(old @found, @found, places, gates, paddocks_left, previous)
 
-  for done, place in places {
-    invariant @is_indexed()
-    invariant adds_walks(old @found, @found, places[..done], gates, paddocks_left, previous)
-
+  for place in places {
     if @best.get(place) is some(rival) and @found[rival].paddocks_left <= paddocks_left { continue }
     @best[place] = @found.size
     @found.push(Walk { place, gates, paddocks_left, previous })

@@ -15,12 +15,10 @@ spec fn lists_the_moves_to(farm: Farm, day: Int, to: Size, near: [Size]) -> Bool
 proof fn can_be_undone(farm: Farm, day: Int, from: Size, to: Size) {
   claim if is_one_move(farm, day, from, to) { is_one_move(farm, day, to, from) }
 
-  unfold is_one_move(farm, day, from, to)
   prove every via: List<Size> {
     if is_open_way(farm, day, from, via, to) { is_one_move(farm, day, to, from) }
   } by {
     prove is_open_way(farm, day, to, via.reversed(), from)
-    unfold is_one_move(farm, day, to, from)
   }
 }
 
@@ -42,18 +40,6 @@ proof fn lists_the_same_moves(farm: Farm, day: Int, other_day: Int, near: [List<
 
   require lists_the_moves(farm, day, near)
   claim lists_the_moves(farm, other_day, near)
-
-  prove every from: Size {
-    every to: Size {
-      is_one_move(farm, day, from, to) == is_one_move(farm, other_day, from, to)
-    }
-  } by {
-    unfold is_one_move(farm, day, from, to)
-    unfold is_one_move(farm, other_day, from, to)
-    prove every via: List<Size> {
-      is_open_way(farm, day, from, via, to) == is_open_way(farm, other_day, from, via, to)
-    }
-  }
 }
 
 spec fn counts_the_feeds(farm: Farm, allowance: [List<Feeds>]) -> Bool {

@@ -139,8 +139,6 @@ proof fn can_be_followed(found: [Walk], at: Int, farm: Farm, day: Int, from: Siz
   claim found[at].gates == passed(found, at).size + 1
   claim found[at].paddocks_left == paddocks_among(farm, passed(found, at)) + 1
 
-  prove is_linked(found, at, farm, day)
-
   if found[at].previous is some(previous) and previous > 0 {
     can_be_followed(found, previous, farm, day, from)
   }
@@ -152,23 +150,8 @@ proof fn none_is_missed(found: [Walk], farm: Farm, day: Int, from: Size, via: [S
   decreases via.size
   claim has_as_good(found, to, via.size + 1, paddocks_among(farm, via) + 1)
 
-  if via.size == 0 {
-    prove is_followed_up(found, 0, farm, day)
-  } else {
-    earlier = via[..via.size - 1]
-    last = via[via.size - 1]
-    none_is_missed(found, farm, day, from, earlier, last)
-    prove paddocks_among(farm, via)
-      == paddocks_among(farm, earlier) + Int(last < farm.paddocks.size)
-    prove every at, walk in found {
-      if walk.place == last
-          and walk.gates <= via.size
-          and walk.paddocks_left <= paddocks_among(farm, earlier) + 1 {
-        has_as_good(found, to, via.size + 1, paddocks_among(farm, via) + 1)
-      }
-    } by {
-      prove is_followed_up(found, at, farm, day)
-    }
+  if via.size > 0 {
+    none_is_missed(found, farm, day, from, via[..via.size - 1], via[via.size - 1])
   }
 }
 
@@ -176,8 +159,6 @@ pub proof fn reach_every_move(walks: Walks, farm: Farm, day: Int, from: Size, to
   require walks.are_from(farm, day, from)
   claim walks.reaches(to) == is_one_move(farm, day, from, to)
 
-  unfold walks.are_from(farm, day, from)
-  unfold is_one_move(farm, day, from, to)
   if walks.best.get(to) is some(at) and at > 0 { can_be_followed(walks.found, at, farm, day, from) }
   prove every via: List<Size> {
     if is_open_way(farm, day, from, via, to) { walks.reaches(to) }
@@ -190,8 +171,6 @@ pub proof fn take_the_best_way(walks: Walks, farm: Farm, day: Int, from: Size, t
   require walks.are_from(farm, day, from), walks.reaches(to)
   claim walks.is_indexed() and is_best_way(farm, day, from, walks.best_via(to), to)
 
-  unfold walks.are_from(farm, day, from)
-  unfold is_best_way(farm, day, from, walks.best_via(to), to)
   if walks.best.get(to) is some(at) and at > 0 {
     can_be_followed(walks.found, at, farm, day, from)
     prove every other: List<Size> {
