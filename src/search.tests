@@ -142,3 +142,13 @@ test "a walk is as long as the way that's printed, and not a short cut through a
   farm = farm_of(3, [along_a_lane, "paddock E; cover 0; gate A, E; gate E, D"])
   expect find_plan(farm, plenty).names() == "CCC"
 }
+
+// These are what the build from before there were walks printed.
+test "a farm with only gates keeps its plan, down to how ties are broken" {
+  paddocks = "paddock A; cover 0; paddock B; cover 1; paddock C; cover 1; paddock D; cover 2"
+  for (gates, plan) in [("gate D, B; gate D, C", "BDD"), ("gate D, C; gate D, B", "CDD")] {
+    expect find_plan(farm_of(3, [paddocks, "gate A, B; gate A, C", gates]), plenty).names() == plan
+  }
+
+  expect find_plan(farm_with_drought(), plenty).names() == "5554440006669997722211AAAAAAAA"
+}
