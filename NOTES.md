@@ -40,6 +40,7 @@ None.
   a closure outside the period. The largest limit reads "1000 gates", with no comma.
 - The complaint about a farm-wide shut-off is for the first paddock in the file that leaves one
   unsettled. It gives the line of that paddock's heading, and its earliest such shut-off.
+- A complaint about an unknown word lists the usual lines, and leaves out `walk`, `lane` and `closed`.
 - The same file and the same `--effort` always give the same plan.
 - A paddock may start below its residual. It rests until it can spare a whole day's feed.
 - Cover has no ceiling.

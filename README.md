@@ -20,8 +20,9 @@ regrow and the herd always has water. Build it with `stet build -o tmp/graze`.
 
     Planned the whole period of 12 days.
 
-Each morning the herd stays, or goes through one gate. "Cover before" includes that day's growth, and
-"Cover after" is what the herd leaves. Among safe plans, the planner favors those with few moves.
+Each morning the herd stays, or walks to one paddock and grazes there. "Cover before" includes that
+day's growth, and "Cover after" is what the herd leaves. Among equally long plans, the planner favors
+few moves and then short walks, but doesn't promise the best.
 
 If it can't fill the period, it prints the longest safe plan that it found, and says whether grass,
 water or access ran out:
@@ -38,6 +39,8 @@ need about 15 MB of memory, and the most is 1000.
 
 Whatever the effort, the planner lays out every day for every paddock, and makes one pass of the
 search. With thousands of paddocks or thousands of years, that alone can take half a minute or more.
+Long walks cost more: if the herd can walk between any two paddocks, a year takes a few seconds for
+100 of them, and about a minute for 1000.
 
 The exit code is 0 for a whole plan, 1 for a short one, 2 for bad input and 3 if output was lost.
 If a pipe's reader leaves early, it's 141.
@@ -46,17 +49,19 @@ If a pipe's reader leaves early, it's 141.
 Start from [examples/spring.farm](examples/spring.farm). Write one fact on each line. `#` begins a
 comment, and indentation is optional.
 
-A name can't hold `#`. So on a `paddock`, `start` or `gate` line, the first `#` needs a space or a tab
-before it, and a space, a tab or the end of the line after it. `paddock Lot #1` is refused, but
-`paddock Lot # 1` is a paddock named "Lot", with a comment.
+A name can't hold `#`. So on a `paddock`, `lane`, `start` or `gate` line, the first `#` needs a space
+or a tab before it, and a space, a tab or the end of the line after it. `paddock Lot #1` is refused,
+but `paddock Lot # 1` is a paddock named "Lot", with a comment.
 
 | Line | Meaning |
 |-|-|
 | `period 2027-03-01 to 2027-03-12` | The days to plan, including both of these |
 | `appetite 1200` | The weight that the whole herd eats in a day |
 | `start Home` | Where the herd is on the evening before the first day |
-| `gate Home, River Flat` | A gate, which works both ways |
+| `walk 4` | The most gates that the herd goes through in a morning, from 1 to 1000. Without it, 1 |
+| `gate Home, River Flat` | A gate between any two paddocks or lanes, which works both ways |
 | `paddock River Flat` | Begins the lines about one paddock |
+| `lane Main Race` | Begins the lines about a lane, which the herd walks along but never stays in |
 | `every paddock` | Begins the lines that apply to any paddock that doesn't give its own |
 
 Each paddock needs all five of these, from its own lines or from `every paddock`:
@@ -83,22 +88,52 @@ Use one unit of weight and one of area throughout, such as kilograms and hectare
 acres. A figure is from 0 to 1000000000 with at most four decimal places, and an area or an appetite
 can't be 0. The arithmetic is exact.
 
+## Lanes, walks and closures
+    walk 3
+    gate Ridge, Main Race
+    gate Main Race, Top Race
+    gate Top Race, Top
+    lane Main Race
+    lane Top Race
+      closed 2027-03-05 to 2027-03-20
+
+A file with a lane needs a `walk` line. No two places share a name, and the herd can't start in a
+lane. A lane has none of a paddock's five facts, and takes none from `every paddock`.
+
+Under a paddock or a lane, `closed` with two dates closes it on those days, including both. `closed`
+alone means every day. A place may have several, which may overlap or lie outside the period. The herd
+never enters a closed place or stays in one, but may walk out of one. A closed paddock still needs its
+five facts, and keeps growing.
+
+The herd may pass through lanes and paddocks, even dry or bare ones, and eats nothing on the way. The
+Move column lists them in order, as in `from Ridge via Main Race, Top Race`. Of the open ways within
+the limit, that's the one through the fewest paddocks, and then the fewest gates. If ways still tie,
+it's the one whose place is earlier in the file, where they first differ.
+
+In a file with any of these lines, a lack of access reads like this:
+
+    No open way of at most 2 gates leads from Home to a paddock that has both grass and water that day: Hay (closed), Far.
+
 ## What's proved and what's tested
 `stet prove --list-claims` lists the claims. They're about runs that finish: it isn't proved that the
 program never crashes or runs out of memory.
 
 **Proved,** of every plan that can be built for the farm as it was read (src/plan.stet):
 - No paddock is grazed below its residual. One that ends below it has no less than it began with.
-- The herd has water every day, and moves only through gates, at most one a day.
+- The herd has water every day.
+- Each walk leads gate by gate from where the herd was, within the limit. The herd never enters or
+  stays in a closed place, and never stays in a lane.
+- No open way within the limit passes through fewer paddocks, or as few with fewer gates. Breaking a
+  further tie by the file's order is only tested.
 - Each paddock's grass is what it began with, plus what has grown, less what the herd has eaten.
-- A day is refused only if it would break one of those rules.
+- A paddock is refused for a day only if no walk there would keep those rules.
 
 **Proved,** of the search (src/search.stet):
 - A plan gets exit code 0 only if it fills the period. If it doesn't fill it, the herd can't safely
   go on from its last day, and the shortage that's chosen is the true one, as NOTES.md defines them.
   The lines that report this, such as "Planned the whole period" and "Water ran out", are only tested.
 - If the report ends with "No safe plan is longer", then none is. That's among all the plans that
-  keep the rules above, so it says nothing of walking the herd through two gates in a day.
+  keep the rules above, so it counts every walk that's allowed.
 - The plan is as long as the route that any pass of the search returned. It isn't proved that the
   search finds a long one, or that it's ever sure.
 - The search proposes only safe days. Each is still put through the rules on every run.
@@ -115,13 +150,16 @@ program never crashes or runs out of memory.
   The complaint, and that a settled paddock is then accepted, are only tested.
 
 **Only tested:**
-- Reading the lines themselves: their words, figures, dates, names, comments and gates, which
-  paddock each belongs to, putting them together into a farm, and the complaints about them. A slip
-  there would give a safe plan for the wrong farm. For 20,000 drawn files, the water on each day, or
-  the paddock and date that are complained of, is compared with a model.
-- The rest of the report, including the table and the paddocks that a shortage names, printing it,
-  and the other exit codes. For a hundred small farms, what's printed is compared with a model.
-- How long a plan the search finds, and how few moves it has. Hundreds of small farms are compared
-  with a model that tries every route. Farms of up to 225 paddocks and three years are built around
-  a hidden whole plan, and what's printed for them is replayed with exact fractions.
+- Reading the lines themselves: their words, figures, dates, names, comments, gates, `walk` and
+  closures, which place each belongs to, putting them together into a farm, and the complaints about
+  them. A slip there would give a safe plan for the wrong farm. For 20,000 drawn files, the water on
+  each day, or the paddock and date that are complained of, is compared with a model.
+- The rest of the report, including the table, the names in its Move column and the paddocks that a
+  shortage names, printing it, and the other exit codes. For 200 small farms, what's printed is
+  compared with a model. On 500 grids of paddocks and lanes, so is each way that's chosen.
+- How long a plan the search finds, how few moves it has and how short its walks are. For length,
+  hundreds of small farms are compared with a model that tries every route. Farms of up to 225
+  paddocks and three years, and of 100 along lanes that flood, are built around a hidden whole plan.
+  What's printed for them is replayed gate by gate, with exact fractions.
+- That a file with no `walk`, `lane` or `closed` line gets the plan that it got before those existed.
 - That a period which ends in 9999 doesn't slow down the search as a whole.
