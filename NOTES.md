@@ -1,7 +1,10 @@
 # Notes
 
 ## Open questions about the spec
-None.
+- What should happen when a booking can't be kept, because the paddock is short of grass, dry, closed
+  or out of reach that day? The ticket doesn't say. The herd may go nowhere else, so the plan stops
+  the day before, even if other paddocks could feed it, and the report names the booking. Such a file
+  isn't refused, even if it both books and closes a paddock for one day.
 
 ## Rules that must always hold
 1. No paddock is ever grazed below its residual.
@@ -11,13 +14,16 @@ None.
 4. The covers in a plan add up: each day, cover rises by growth and falls by what the herd eats,
    spread over the paddock's area.
 5. A plan never stops while the herd could safely go on for another day, and a short plan says
-   truly whether grass, water or access ran out.
-6. I'm told that no safe plan is longer only if none is, counting every walk that's allowed.
+   truly whether grass, water or access ran out. On a booked day, only the booked paddock counts.
+6. I'm told that no safe plan is longer only if none is, counting every walk that's allowed. A safe
+   plan keeps my bookings.
 7. A mistake or a gap in my farm file is pointed out, and never filled with a guess.
 8. After I've shut off the whole farm's water from a date, the herd is never planned into a paddock
    while that lasts, unless the paddock's own line, of that date or later, says that it has water.
-9. A file with no `walk`, `lane` or `closed` line gets exactly the plan that it got before there were
-   such lines, about as fast.
+9. A file with no `walk`, `lane`, `closed` or `booked` line gets exactly the plan that it got before
+   there were such lines, about as fast.
+10. The herd is never planned into another paddock on a day that I've booked.
+11. A file that was accepted before there were bookings gets exactly the same answer, about as fast.
 
 ## Other rules that a user would notice
 - Each morning the herd stays, or walks to one paddock through at most `walk` gates. It may pass
@@ -36,11 +42,17 @@ None.
   first day that the plan doesn't fill. It's grass if no paddock can spare a day's feed, water if all
   those that can are dry, and access if some have both but each is closed or has no open way within
   the limit. Lanes never count.
+- If that day is booked, what ran out is judged in the same way, but over the booked paddock alone.
+  The report then names that paddock, and gives everything that it lacks.
+- A booking closes nothing, so the herd may pass through other paddocks on its way to the booked one.
+- The complaint about a day that's booked twice names every paddock that's booked for it, and has no
+  line number. Bookings that clash only outside the period are accepted.
 - Any `walk`, `lane` or `closed` line brings the wording "No open way of at most…", even `walk 1` or
   a closure outside the period. The largest limit reads "1000 gates", with no comma.
 - The complaint about a farm-wide shut-off is for the first paddock in the file that leaves one
   unsettled. It gives the line of that paddock's heading, and its earliest such shut-off.
-- A complaint about an unknown word lists the usual lines, and leaves out `walk`, `lane` and `closed`.
+- A complaint about an unknown word lists `walk` and `lane` too before any heading, and `closed` and
+  `booked` too under a paddock. Under `every paddock`, which takes neither, it lists the five facts.
 - The same file and the same `--effort` always give the same plan.
 - A paddock may start below its residual. It rests until it can spare a whole day's feed.
 - Cover has no ceiling.
