@@ -2,7 +2,7 @@
 // in the farm's list. A place is a paddock or a lane, and the lanes are numbered after the
 // paddocks.
 import time
-import ./routes { is_closed }
+import ./routes { is_booked, is_closed }
 
 // Every figure is exact, so rounding never decides whether a paddock may be grazed. The limit is
 // far beyond any farm, and keeps the weight of a paddock's grass within an i128.
@@ -31,6 +31,8 @@ pub data Span { first: time.Date, last: time.Date }
 // `span` is none if the place is closed every day.
 pub data Closure { place: Size, span: Span? }
 
+pub data Booking { paddock: Size, span: Span }
+
 pub data Farm {
   dates: List<time.Date>,
   appetite: PositiveAmount,
@@ -41,6 +43,7 @@ pub data Farm {
   file_order: List<Size>,  // for each place, how many others come before it in the file
   gates: List<Gate>,
   closures: List<Closure>,
+  bookings: List<Booking>,
 }
   where start < paddocks.size,
     every paddock in paddocks {
@@ -72,4 +75,17 @@ pub fn Farm.closed_on(self, day: Size) -> Set<Size> {
   }
 
   closed
+}
+
+// Returns the paddocks that are booked for this day. A file that books more than one is refused.
+pub fn Farm.booked_on(self, day: Size) -> Set<Size> {
+  require day < @dates.size
+  claim every at: Size { result.has(at) == is_booked(self, day, at) }
+
+  var booked = Set<Size>()
+  for booking in @bookings {
+    if booking.span.first <= @dates[day] <= booking.span.last { booked.add(booking.paddock) }
+  }
+
+  booked
 }

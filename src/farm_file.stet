@@ -3,9 +3,11 @@ part proofs/farm_file
 
 import time
 import unicode
-import ./farm { Amount, Closure, Farm, Figure, Gate, Paddock, PositiveAmount, Span, WalkLimit }
+import ./farm {
+  Amount, Booking, Closure, Farm, Figure, Gate, Paddock, PositiveAmount, Span, WalkLimit,
+}
 
-// `line` is none if the mistake is that something was left out of the whole file.
+// `line` is none if the mistake is in no one line, as when something was left out of the file.
 pub data Mistake { line: Int?, message: Text }
 
 // A line that isn't blank, without its comment.
@@ -25,7 +27,13 @@ data Facts {
 }
 
 // The lines about one paddock or lane. `rank` is how many of the same kind come before it.
-data Section { heading: Line, rank: Size, facts: Facts = Facts {}, closures: List<Span?> = [] }
+data Section {
+  heading: Line,
+  rank: Size,
+  facts: Facts = Facts {},
+  closures: List<Span?> = [],
+  bookings: List<Span> = [],
+}
 
 fn Section.is_lane(self) -> Bool { @heading.keyword == "lane" }
 
@@ -67,7 +75,19 @@ pub fn parse(text: Str) -> Farm {
     draft.add(line)
   }
 
-  draft.finish()
+  farm = draft.finish()
+  refuse_double_bookings(farm)
+  farm
+}
+
+fn refuse_double_bookings(farm: Farm) {
+  for day, date in farm.dates {
+    booked = farm.booked_on(day)
+    if booked.size > 1 {
+      names = booked.map(at => farm.name(at)).join(", ")
+      fail Mistake { line: none, message: "more than one paddock is booked for {date}: {names}" }
+    }
+  }
 }
 
 // All of Unicode's, which from LF to CR include the vertical tab and the form feed.
@@ -89,6 +109,7 @@ fn Draft.add(edit self, line: Line) {
     "paddock" | "lane" => @add_place(line)
     "every" if line.rest().lower_ascii() == "paddock" => @is_in_defaults = true
     "closed" => @add_closure(line)
+    "booked" => @add_booking(line)
     _ if @is_in_defaults => @defaults.add(line)
     else => {
       edit section = @sections.last() else fail line.mistake(
@@ -128,6 +149,14 @@ fn Draft.add_closure(edit self, line: Line) {
   }
 
   @sections[@sections.size - 1].closures.push(line.closure())
+}
+
+fn Draft.add_booking(edit self, line: Line) {
+  if @is_in_defaults or @sections.is_empty() or @sections[@sections.size - 1].is_lane() {
+    fail line.mistake("booked has to be under one paddock")
+  }
+
+  @sections[@sections.size - 1].bookings.push(line.booking())
 }
 
 fn Facts.add(edit self, line: Line) {
@@ -239,6 +268,9 @@ fn Draft.finish(self) -> Farm {
     file_order: @positions.values().sorted_by(position => @place(@sections[position])),
     gates: @gates.map(line => @gate(line)),
     closures: @closures(),
+    bookings: @sections.flat_map(section => {
+      section.bookings.map(span => Booking { paddock: @place(section), span })
+    }),
   }
 }
 
@@ -484,6 +516,17 @@ fn Line.closure(self) -> Span? {
     @words else fail @mistake("expected \"closed\" or \"closed FIRST-DATE to LAST-DATE\"")
   span = Span { first: @date(first), last: @date(last) }
   if span.last < span.first { fail @mistake("the closure ends before it begins") }
+  span
+}
+
+fn Line.booking(self) -> Span {
+  span = match @words {
+    [date] => Span { first: @date(date), last: @date(date) }
+    [first, "to", last] => Span { first: @date(first), last: @date(last) }
+    else => fail @mistake("expected \"booked DATE\" or \"booked FIRST-DATE to LAST-DATE\"")
+  }
+
+  if span.last < span.first { fail @mistake("the booking ends before it begins") }
   span
 }
 

@@ -138,7 +138,8 @@ test "repeated, unknown and misplaced lines are refused" {
 
 // The sample's lines, with one of each other kind too, and without comments.
 fn sample_lines() -> List<Text> {
-  others = "water yes from 2027-03-01\nwalk 4\nlane Race\nclosed 2027-03-05 to 2027-03-20"
+  others = "water yes from 2027-03-01\nbooked 2027-02-28 to 2027-03-01\nwalk 4\nlane Race\n"
+    + "closed 2027-03-05 to 2027-03-20"
   "{sample}\n{others}".lines().map(line => copy line.cut('#').0.trim())
 }
 
@@ -150,9 +151,9 @@ fn line_refused(number: Int, replacement: Str) -> Int? {
   none
 }
 
-test "no line may be given twice, except a gate or a closure" {
+test "no line may be given twice, except a gate, a closure or a booking" {
   for index, line in sample_lines() {
-    is_harmless = line.cut(' ').0 is "" | "gate" | "closed"
+    is_harmless = line.cut(' ').0 is "" | "gate" | "closed" | "booked"
     expect line_refused(index + 1, "{line}\n{line}")
       == if is_harmless { none } else { some(index + 2) }
   }
@@ -466,5 +467,54 @@ test "a lane needs a walk line, a name of its own and proper gates" {
     ("Race", "a gate needs two places with a comma between them"),
   ] {
     expect complaint("water no", "water no\nwalk 1\nlane Race\ngate {gate}") == "20: {message}"
+  }
+}
+
+// Returns the paddocks that are booked on each day of the sample's period.
+fn booked(home: Str, river_flat: Str) -> List<List<Size>> {
+  farm =
+    parse("walk 1\nlane Race\n{sample.replace("water yes", "water yes\n{home}")}\n{river_flat}")
+  List.filled_by(3, day => farm.booked_on(day).keys())
+}
+
+test "a booking is for a day or includes both its dates, and may overlap its paddock's others" {
+  expect booked("", "") == [[], [], []]
+  expect booked("Booked 2027-02-28#vet", "booked 2027-03-01 to 2027-03-01") == [[], [0], [1]]
+  expect booked("booked 2027-03-01 to 9999-12-31", "booked 1999-01-01 to 2027-02-27")
+    == [[1], [], [0]]
+  expect booked("booked 2027-02-28\nbooked 2027-02-27 to 2027-03-01", "") == [[0], [0], [0]]
+}
+
+test "bookings outside the period have no effect, even if they clash" {
+  outside = "booked 2027-02-01 to 2027-02-26\nbooked 2027-03-02"
+  expect booked(outside, outside) == [[], [], []]
+}
+
+test "a booking that's unclear or misplaced is refused" {
+  for unclear in ["", "from 2027-03-01", "2027-03-01 to", "2027-03-01 - 2027-03-02"] {
+    expect complaint("cover 0", "booked {unclear}")
+      == "14: expected \"booked DATE\" or \"booked FIRST-DATE to LAST-DATE\""
+  }
+
+  expect complaint("cover 0", "booked {each("May", "2027-03-01 to May")}")
+    == "14: \"May\" isn't a date such as 2027-03-01"
+  expect complaint("cover 0", "booked 2030-03-02 to 2030-03-01")
+    == "14: the booking ends before it begins"
+  misplaced = "booked has to be under one paddock"
+  expect complaint("start home", "booked 2027-03-01") == "3: {misplaced}"
+  for heading in ["every paddock", "lane Race"] {
+    expect complaint("water no", "water no\n{heading}\nbooked 2027-03-01") == "19: {misplaced}"
+  }
+}
+
+test "the earliest day of the period that's booked for two paddocks is named" {
+  both = "booked 2027-02-01 to 2027-03-09\npaddock Hill\n"
+  for (lines, date) in [
+    ("booked 2027-03-01\nbooked 2027-02-28", "2027-02-28"),
+    ("booked 2027-02-20 to 2027-02-28", "2027-02-27"),
+    ("booked 2027-03-01 to 2027-03-05", "2027-03-01"),
+  ] {
+    expect complaint("water no", "water no\n{both}{lines}\n{defaults}")
+      == "more than one paddock is booked for {date}: River Flat, Hill"
   }
 }

@@ -66,6 +66,12 @@ pub spec fn is_closed(farm: Farm, day: Int, place: Int) -> Bool {
   }
 }
 
+pub spec fn is_booked(farm: Farm, day: Int, at: Int) -> Bool {
+  0 <= day < farm.dates.size and any booking in farm.bookings {
+    booking.paddock == at and booking.span.first <= farm.dates[day] <= booking.span.last
+  }
+}
+
 pub spec fn herd_after(start: Size, route: [Size]) -> Size {
   if route.size == 0 { start } else { route[route.size - 1] }
 }
