@@ -110,16 +110,16 @@ fn Draft.add(edit self, line: Line) {
     "every" if line.rest().lower_ascii() == "paddock" => @is_in_defaults = true
     "closed" => @add_closure(line)
     "booked" => @add_booking(line)
-    _ if @is_in_defaults => @defaults.add(line)
+    _ if @is_in_defaults => @defaults.add(line, expected: "area, cover, residual, growth or water")
     else => {
       edit section = @sections.last() else fail line.mistake(
-        "expected period, appetite, start, gate or paddock, but found \"{line.keyword}\""
+        "expected period, appetite, start, walk, gate, paddock or lane, but found \"{line.keyword}\""
       )
       if section.is_lane() {
         fail line.mistake("a lane has only closed lines, but found \"{line.keyword}\"")
       }
 
-      section.facts.add(line)
+      section.facts.add(line, expected: "area, cover, residual, growth, water, closed or booked")
     }
   }
 }
@@ -159,16 +159,15 @@ fn Draft.add_booking(edit self, line: Line) {
   @sections[@sections.size - 1].bookings.push(line.booking())
 }
 
-fn Facts.add(edit self, line: Line) {
+// `expected` lists the words that may begin a line under this heading.
+fn Facts.add(edit self, line: Line, expected: Str) {
   match line.keyword {
     "area" => set_once(edit @area, line.positive_amount(line.rest()), line)
     "cover" => set_once(edit @cover, line.amount(line.rest()), line)
     "residual" => set_once(edit @residual, line.amount(line.rest()), line)
     "growth" => @growth.add(line.amount(line.undated()), line)
     "water" => @water.add(line.yes_or_no(line.undated()), line)
-    else => fail line.mistake(
-      "expected area, cover, residual, growth or water, but found \"{line.keyword}\""
-    )
+    else => fail line.mistake("expected {expected}, but found \"{line.keyword}\"")
   }
 }
 

@@ -131,9 +131,11 @@ test "repeated, unknown and misplaced lines are refused" {
   expect complaint("cover 0", "area 4") == "14: area is given twice"
   expect complaint("start home", "appetite 1") == "3: appetite is given twice"
   expect complaint("cover 0", "cuver 0")
-    == "14: expected area, cover, residual, growth or water, but found \"cuver\""
+    == "14: expected area, cover, residual, growth, water, closed or booked, but found \"cuver\""
+  expect complaint("cover 0", "every paddock\ncuver 0")
+    == "15: expected area, cover, residual, growth or water, but found \"cuver\""
   expect complaint("start home", "area 4")
-    == "3: expected period, appetite, start, gate or paddock, but found \"area\""
+    == "3: expected period, appetite, start, walk, gate, paddock or lane, but found \"area\""
 }
 
 // The sample's lines, with one of each other kind too, and without comments.
@@ -283,7 +285,7 @@ test "every paddock fills in only what a paddock leaves out, wherever it's writt
 test "only \"every paddock\" begins the defaults, and only a paddock ends them" {
   for heading in ["every", "every field", "every paddock but Home"] {
     expect complaint("start home", "start home\n{heading}")
-      == "4: expected period, appetite, start, gate or paddock, but found \"every\""
+      == "4: expected period, appetite, start, walk, gate, paddock or lane, but found \"every\""
   }
 
   bare = sample.replace("cover 2800", "").replace("cover 0", "")
