@@ -634,3 +634,30 @@ test "a lane is refused without a walk line, or with a paddock's facts" with sce
       == refusal("line 17: a lane has only closed lines, but found \"water\"")
   })
 }
+
+test "a booking that can't be kept ends the plan, though there's grass elsewhere" with scenarios {
+  no_feed = "it can't feed the herd and keep its residual"
+  (yard, shortage, faults) = each(
+    ("cover 1599\ngate Home, Yard", "Grass", no_feed),
+    ("cover 1600\ngate Home, Yard\nwater no", "Water", "it's dry"),
+    ("cover 1600\ngate Home, Yard\nclosed", "Access", "it's closed"),
+    ("cover 1600", "Access", "no gate leads there from Home"),
+    ("cover 1600\nwalk 2", "Access", "no open way of at most 2 gates leads there from Home"),
+    ("cover 0\nwater no\nclosed", "Grass", "{no_feed}, and it's dry, and it's closed"),
+  )
+  farm = farm_until(3, "paddock Home\ncover 2000\npaddock Yard\nbooked 2027-03-02\n{yard}")
+  with_tool(() => {
+    expect run_command("-", input: farm) == CommandResult {
+      exit_code: 1,
+      stdout: """
+        Date        Paddock  Move  Cover before  Cover after  Residual
+        2027-03-01  Home     stay          2000         1900      1500
+
+        Planned only 1 of 3 days. {shortage} ran out on 2027-03-02.
+        Yard is booked that day, but {faults}.
+        No safe plan is longer.
+
+        """,
+    }
+  })
+}

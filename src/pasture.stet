@@ -6,7 +6,7 @@ import ./farm { Farm }
 import ./plan { one_feed, weigh }
 import ./routes {
   feeds_from, has_gate, herd_after, is_closed, is_one_move, is_open_way, is_safe_next,
-  is_safe_route, spare_grass,
+  is_safe_route, keeps_bookings, spare_grass,
 }
 import ./walks { Walks, lists_the_gates, reach_every_move }
 
@@ -24,7 +24,8 @@ pub data Pasture {
   reach: List<Frozen<Reach>>,  // for each day
 
   // The herd may graze a paddock on a day if it has so far taken fewer feeds from it than
-  // `allowance[day][paddock]`. That's 0 on a day when the paddock is dry or closed.
+  // `allowance[day][paddock]`. That's 0 on a day when the paddock is dry or closed, or another is
+  // booked.
   allowance: List<List<Feeds>>,
 }
 
@@ -99,7 +100,7 @@ pub fn Pasture.new(farm: Farm) -> Pasture {
   claim every route: List<Size> { result.allows(route) == is_safe_route(farm, route) }
 
   var allowance = allowances(farm)
-  keep_out_of_closed(edit allowance, farm)
+  heed_closures_and_bookings(edit allowance, farm)
   reach = daily_reach(farm)
   prove every day, moves in reach { works_both_ways(moves.near, farm.paddocks.size) } by {
     moves_work_both_ways(farm, day, moves.near)
@@ -194,11 +195,14 @@ fn allowances(farm: Farm) -> List<List<Feeds>> {
   allowance
 }
 
-fn keep_out_of_closed(edit allowance: List<List<Feeds>>, farm: Farm) {
+fn heed_closures_and_bookings(edit allowance: List<List<Feeds>>, farm: Farm) {
   proved require counts_the_feeds(farm, allowance)
   claim counts_the_open_feeds(farm, allowance)
 
-  for day in 0..allowance.size { shut(edit allowance[day], farm.closed_on(day)) }
+  for day in 0..allowance.size {
+    shut(edit allowance[day], farm.closed_on(day))
+    shut_all_but(edit allowance[day], farm.booked_on(day))
+  }
 }
 
 fn shut(edit allowance: List<Feeds>, closed: Set<Size>) {
@@ -209,6 +213,19 @@ fn shut(edit allowance: List<Feeds>, closed: Set<Size>) {
 
   for place in closed {
     if place < allowance.size { allowance[place] = 0 }
+  }
+}
+
+fn shut_all_but(edit allowance: List<Feeds>, booked: Set<Size>) {
+  claim allowance.size == (old allowance).size
+  claim every at, feeds in allowance {
+    feeds == if booked.all(each => each == at) { (old allowance)[at] } else { 0 }
+  }
+
+  if booked.is_empty() { return }
+
+  for at in 0..allowance.size {
+    if booked.any(other => other != at) { allowance[at] = 0 }
   }
 }
 

@@ -2,6 +2,7 @@
 import ./farm { Farm, Figure, Paddock }
 import ./routes {
   feeds_from, is_best_way, is_closed, is_one_move, is_open_way, is_safe_next, is_safe_route,
+  keeps_bookings,
 }
 import ./walks { Walks, lists_the_gates, reach_every_move, take_the_best_way }
 
@@ -49,6 +50,15 @@ pub type Plan {
 
   // The herd never stays in a closed paddock.
   claim every day, stay in @stays { not is_closed(@farm, day, stay.paddock) }
+
+  // On a day that a `booked` line covers, the herd is in that paddock and no other.
+  claim every day, stay in @stays {
+    every booking in @farm.bookings {
+      if booking.span.first <= @farm.dates[day] <= booking.span.last {
+        stay.paddock == booking.paddock
+      }
+    }
+  }
 
   // Each walk leads gate by gate from where the herd was, through open places and within the limit.
   claim every day, stay in @stays {
@@ -140,12 +150,12 @@ pub fn Plan.herd(self) -> Size {
 }
 
 // What a paddock offers the herd on the first day that isn't planned.
-pub data Prospect { has_grass: Bool, has_water: Bool, has_access: Bool }
+pub data Prospect { has_grass: Bool, has_water: Bool, has_access: Bool, keeps_bookings: Bool }
 
 pub fn Prospect.is_safe(self) -> Bool {
-  claim (not result) == (not @has_grass or not @has_water or not @has_access)
+  claim (not result) == (not @has_grass or not @has_water or not @has_access or not @keeps_bookings)
 
-  @has_grass and @has_water and @has_access
+  @has_grass and @has_water and @has_access and @keeps_bookings
 }
 
 pub fn Plan.prospect(self, at: Size) -> Prospect {
@@ -158,6 +168,7 @@ pub fn Plan.prospect(self, at: Size) -> Prospect {
   claim result.has_water == @farm.paddocks[at].has_water[@stays.size]
   claim result.has_access
     == (is_one_move(@farm, @stays.size, @herd(), at) and not is_closed(@farm, @stays.size, at))
+  claim result.keeps_bookings == keeps_bookings(@farm, @stays.size, at)
 
   paddock = @farm.paddocks[at]
   day = @stays.size
@@ -167,6 +178,7 @@ pub fn Plan.prospect(self, at: Size) -> Prospect {
     has_grass: grown - one_feed(@farm) >= weigh(paddock.residual, paddock),
     has_water: paddock.has_water[day],
     has_access: @walks.reaches(at) and not @farm.closed_on(day).has(at),
+    keeps_bookings: @farm.booked_on(day).all(booked => booked == at),
   }
 }
 

@@ -133,3 +133,10 @@ test "the herd takes the best of all the open ways, if there is one" {
     }
   }
 }
+
+test "on a booked day no other paddock is grazed, though the herd may pass through one" {
+  booked = sample.replace("growth 5", "growth 5\nbooked 2027-03-03")
+  expect safe_days(booked, [1, 1, 1]) == 2
+  expect safe_days(booked, [0, 1, 0, 1]) == 4
+  expect safe_days("walk 2\n{booked.replace("water no", "water yes")}", [1, 2, 0]) == 3
+}

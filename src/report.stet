@@ -54,13 +54,19 @@ fn move_text(farm: Farm, from: Size, stay: Stay) -> Text {
 }
 
 fn explanation(plan: Plan, shortage: Shortage, is_longest: Bool) -> Text {
-  date = plan.farm.dates[plan.stays.size]
+  day = plan.stays.size
+  what = match shortage {
+    :grass => "Grass"
+    :water => "Water"
+    :access => "Access"
+  }
+
   reason = match shortage {
-    :grass =>
-      "Grass ran out on {date}.\nNo paddock can feed the herd that day and keep its residual."
-    :water => "Water ran out on {date}.\nThe only paddocks with enough grass are dry that day: "
+    _ if plan.farm.booked_on(day).keys() is [booked] => unkept_booking(plan, booked)
+    :grass => "No paddock can feed the herd that day and keep its residual."
+    :water => "The only paddocks with enough grass are dry that day: "
       + "{names_where(plan, prospect => prospect.has_grass)}."
-    :access => "Access ran out on {date}.\n{lack_of_access(plan)}"
+    :access => lack_of_access(plan)
   }
 
   certainty = if is_longest {
@@ -69,20 +75,39 @@ fn explanation(plan: Plan, shortage: Shortage, is_longest: Bool) -> Text {
     "The search stopped at its limit, so a longer plan may exist. A higher --effort looks harder."
   }
 
-  "{reason}\n{certainty}\n"
+  "{what} ran out on {plan.farm.dates[day]}.\n{reason}\n{certainty}\n"
+}
+
+// Gives all that the paddock lacks, since mending just one of them wouldn't keep the booking.
+fn unkept_booking(plan: Plan, booked: Size) -> Text {
+  farm = plan.farm
+  prospect = plan.prospect(booked)
+  var faults = List<Text>()
+  if not prospect.has_grass { faults.push("it can't feed the herd and keep its residual") }
+  if not prospect.has_water { faults.push("it's dry") }
+  if farm.closed_on(plan.stays.size).has(booked) {
+    faults.push("it's closed")
+  } else if not prospect.has_access {
+    faults.push("no {allowed_way(farm)} leads there from {farm.name(plan.herd())}")
+  }
+
+  "{farm.name(booked)} is booked that day, but {faults.join(", and ")}."
 }
 
 fn lack_of_access(plan: Plan) -> Text {
   farm = plan.farm
+  closed = farm.closed_on(plan.stays.size)
+  names = names_where(plan, prospect => prospect.has_grass and prospect.has_water, closed)
+  "No {allowed_way(farm)} leads from {farm.name(plan.herd())} to a paddock that has both grass and "
+    + "water that day: {names}."
+}
+
+fn allowed_way(farm: Farm) -> Text {
   limit = if farm.max_gates() == 1 { "1 gate" } else { "{farm.max_gates()} gates" }
 
   // A file with a lane always has a walk line too.
   has_only_gates = farm.walk is none and farm.closures.is_empty()
-  way = if has_only_gates { "gate" } else { "open way of at most {limit}" }
-  closed = farm.closed_on(plan.stays.size)
-  names = names_where(plan, prospect => prospect.has_grass and prospect.has_water, closed)
-  "No {way} leads from {farm.name(plan.herd())} to a paddock that has both grass and "
-    + "water that day: {names}."
+  if has_only_gates { "gate" } else { "open way of at most {limit}" }
 }
 
 fn names_where(

@@ -13,6 +13,7 @@ pub spec fn is_safe_next(farm: Farm, route: [Size], to: Size) -> Bool {
     and to < farm.paddocks.size
     and is_one_move(farm, route.size, herd_after(farm.start, route), to)
     and not is_closed(farm, route.size, to)
+    and keeps_bookings(farm, route.size, to)
     and farm.paddocks[to].has_water[route.size]
     and (feeds_from(route, to) + 1) * farm.appetite.units * 10_000
       <= spare_grass(farm, to, route.size + 1)
@@ -70,6 +71,11 @@ pub spec fn is_booked(farm: Farm, day: Int, at: Int) -> Bool {
   0 <= day < farm.dates.size and any booking in farm.bookings {
     booking.paddock == at and booking.span.first <= farm.dates[day] <= booking.span.last
   }
+}
+
+// Whether no paddock but this one is booked for the day.
+pub spec fn keeps_bookings(farm: Farm, day: Int, at: Int) -> Bool {
+  every other: Size { other == at or not is_booked(farm, day, other) }
 }
 
 pub spec fn herd_after(start: Size, route: [Size]) -> Size {

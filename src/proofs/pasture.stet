@@ -55,7 +55,12 @@ spec fn counts_the_open_feeds(farm: Farm, allowance: [List<Feeds>]) -> Bool {
     and (every row in allowance { row.size == farm.paddocks.size })
     and every day in 0..allowance.size {
       every at in 0..farm.paddocks.size {
-        allowance[day][at] == if is_closed(farm, day, at) { 0 } else { spare_feeds(farm, day, at) }
+        allowance[day][at]
+          == if is_closed(farm, day, at) or not keeps_bookings(farm, day, at) {
+            0
+          } else {
+            spare_feeds(farm, day, at)
+          }
       }
     }
 }
