@@ -1,5 +1,5 @@
 import ./farm_file
-import ./model { SmallFarm, either_farm }
+import ./model { Kind, SmallFarm, draw_farm }
 
 // Three paddocks in a row, with the herd in the middle one.
 fn in_a_row(allowance: List<List<u32>>) -> Pasture {
@@ -46,7 +46,7 @@ fn expect_left_open(model: SmallFarm, pasture: Pasture, route: [Size], goal: Siz
 }
 
 test "no route that reaches the goal is ever ruled out" {
-  model = either_farm(each(0..200), each(false, true))
+  model = draw_farm(each(0..200), each(Kind.all))
   var pasture = Pasture(farm_file.parse(model.file()))
   for goal in 1..=min(model.longest([]), 8) {
     expect aim_for(edit pasture, goal)

@@ -1,6 +1,6 @@
 // These tests run the real main on a simulated machine.
 import server/scenarios { CommandResult, run_command, start_command }
-import ./model { either_farm }
+import ./model { Kind, draw_farm }
 
 const sample = """
   period 2027-03-01 to 2027-03-03
@@ -100,7 +100,7 @@ test "the finest cover, residual or growth sets the decimal places" with scenari
 }
 
 test "what's printed agrees with the model" with scenarios {
-  model = either_farm(each(0..100), each(false, true))
+  model = draw_farm(each(0..100), each(Kind.all))
   with_tool(() => {
     ran = run_command("-", input: model.file())
     var route = List<Size>()

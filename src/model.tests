@@ -15,10 +15,13 @@ pub data SmallFarm {
   walk: Int? = none,
   file_order: List<Size>,  // every place, in the order that they're written
   closures: List<Closure> = [],
+  bookings: List<Booking> = [],
 }
 
 // A closure with no days is for every day.
 pub data Closure { place: Size, days: (Int, Int)? }
+
+pub data Booking { field: Size, first: Int, last: Int }
 
 // The figures are chosen so that grass, water and gates are each often what limits the plan.
 pub fn small_farm(seed: Int) -> SmallFarm {
@@ -77,8 +80,33 @@ pub fn walking_farm(seed: Int) -> SmallFarm {
   farm
 }
 
-pub fn either_farm(seed: Int, has_walks: Bool) -> SmallFarm {
-  if has_walks { walking_farm(seed) } else { small_farm(seed) }
+// Either of those, with more grass and some bookings, which never clash within the period.
+fn booked_farm(seed: Int) -> SmallFarm {
+  var rng = random.new(1_000_000 + seed)
+  var farm = if rng.chance(0.5) { walking_farm(seed) } else { small_farm(seed) }
+  for edit field in farm.fields { field.cover += rng.below(12) }
+  for _ in 0..rng.between(1, 4) {
+    first = rng.between(-2, farm.days)
+    booking = Booking { field: rng.below(farm.fields.size), first, last: first + rng.below(3) }
+    has_clash = farm.bookings.any(other => {
+      other.field != booking.field
+        and max(0, max(first, other.first)) <= min(farm.days - 1, min(booking.last, other.last))
+    })
+
+    if not has_clash { farm.bookings.push(booking) }
+  }
+
+  farm
+}
+
+pub type Kind = with_gates | with_walks | with_bookings
+
+pub fn draw_farm(seed: Int, kind: Kind) -> SmallFarm {
+  match kind {
+    :with_gates => small_farm(seed)
+    :with_walks => walking_farm(seed)
+    :with_bookings => booked_farm(seed)
+  }
 }
 
 pub fn SmallFarm.name(self, place: Size) -> Text {
@@ -95,6 +123,11 @@ pub fn SmallFarm.file(self) -> Text {
     for closure in @closures.filter(closure => closure.place == at) {
       dates = closure.days.map(((first, last)) => " {date_of(first)} to {date_of(last)}")
       text.add("closed{dates else ""}\n")
+    }
+
+    for booking in @bookings.filter(booking => booking.field == at) {
+      until = if booking.last == booking.first { "" } else { " to {date_of(booking.last)}" }
+      text.add("booked {date_of(booking.first)}{until}\n")
     }
 
     field = @fields.get(at) else continue
@@ -132,6 +165,10 @@ fn SmallFarm.is_closed(self, place: Size, day: Int) -> Bool {
   })
 }
 
+fn SmallFarm.booked(self, day: Int) -> Size? {
+  @bookings.first_where(booking => booking.first <= day <= booking.last)?.field
+}
+
 // Returns every open way within the limit that begins with these places and ends in `to`. One that
 // came to a place twice would only be longer.
 fn SmallFarm.ways(self, begun: [Size], to: Size, day: Int) -> List<List<Size>> {
@@ -158,7 +195,8 @@ pub fn SmallFarm.best_way(self, from: Size, to: Size, day: Int) -> List<Size>? {
 
 pub fn SmallFarm.allows(self, route: [Size], to: Size) -> Bool {
   from = route.last() else @start
-  @fields[to].water[route.size]
+  (@booked(route.size) else to) == to
+    and @fields[to].water[route.size]
     and @has_grass(route, to)
     and @best_way(from, to, route.size) is not none
 }
@@ -204,7 +242,21 @@ pub fn SmallFarm.shortage(self, route: [Size]) -> Text {
   }
 
   ran_out = "ran out on {date_of(route.size)}."
-  if not cut_off.is_empty() {
+  if @booked(route.size) is some(at) {
+    from = route.last() else @start
+    is_closed = @is_closed(at, route.size)
+    faults = [
+      (not @has_grass(route, at), "Grass", "it can't feed the herd and keep its residual"),
+      (not @fields[at].water[route.size], "Water", "it's dry"),
+      (is_closed, "Access", "it's closed"),
+      (
+        not is_closed and @best_way(from, at, route.size) is none,
+        "Access",
+        "no {way} leads there from P{from}",
+      ),
+    ].filter(fault => fault.0)
+    "{faults[0].1} {ran_out}\nP{at} is booked that day, but {faults.map(fault => fault.2).join(", and ")}."
+  } else if not cut_off.is_empty() {
     "Access {ran_out}\nNo {way} leads from P{route.last() else @start} to a paddock that has both "
       + "grass and water that day: {cut_off.join(", ")}."
   } else if not dry.is_empty() {

@@ -1,6 +1,6 @@
 import random
 import ./farm_file
-import ./model { either_farm }
+import ./model { Kind, draw_farm }
 
 const plenty = 1_000_000_000
 
@@ -24,7 +24,7 @@ fn farm_of(days: Int, lines: [Str]) -> Farm {
 }
 
 test "the plan is as long as the longest that trying every route can find" {
-  model = either_farm(each(0..400), each(false, true))
+  model = draw_farm(each(0..400), each(Kind.all))
   outcome = find_plan(farm_file.parse(model.file()), plenty)
   route = outcome.route()
   for day, at in route { expect model.allows(route[..day], at) }

@@ -1,8 +1,8 @@
 import ./farm_file
-import ./model { either_farm }
+import ./model { Kind, draw_farm }
 
 test "a narrow sweep is safe, and says that it's exhaustive only if it found the longest route" {
-  model = either_farm(each(0..200), each(false, true))
+  model = draw_farm(each(0..200), each(Kind.all))
   pasture = Pasture(farm_file.parse(model.file()))
   longest = model.longest([])
   var tolls = Tolls(pasture)
