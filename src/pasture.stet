@@ -27,6 +27,9 @@ pub data Pasture {
   // `allowance[day][paddock]`. That's 0 on a day when the paddock is dry or closed, or another is
   // booked.
   allowance: List<List<Feeds>>,
+
+  // The paddock for each day that's booked, earliest first. It only guides the search.
+  booked: Map<Size, Size> = Map(),
 }
 
 // Every list has an item for each day or each paddock.
@@ -112,7 +115,17 @@ pub fn Pasture.new(farm: Farm) -> Pasture {
     has_long_walks: farm.max_gates() > 1,
     reach,
     allowance,
+    booked: booked_days(farm),
   }
+}
+
+fn booked_days(farm: Farm) -> Map<Size, Size> {
+  var booked = Map<Size, Size>()
+  for day in 0..farm.dates.size {
+    for at in farm.booked_on(day) { booked[day] = at }
+  }
+
+  booked
 }
 
 // Days share a Reach until a place is closed or opened.

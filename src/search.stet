@@ -4,6 +4,7 @@ import ./farm { Farm }
 import ./lookahead
 import ./pasture { Pasture, stops_in_the_wider }
 import ./plan { Plan, follows_a_safe_route }
+import ./reserves { Reserves }
 import ./routes { is_safe_route }
 import ./shortage { Shortage }
 import ./sweep
@@ -13,6 +14,7 @@ import ./tolls { Tolls }
 // since only a sweep that keeps every way can settle some farms.
 const first_width = 4
 const sweeps_per_width = 16
+const sweeps_per_short_view = 4
 
 // `is_longest` is false if the search gave up before it could rule out a longer plan.
 pub type Ending = complete | short(shortage: Shortage, is_longest: Bool)
@@ -43,7 +45,7 @@ pub fn find_plan(farm: Farm, max_work: Int) -> Outcome {
   claim every shortage.find(_) returned reason { reason is not none }
 
   // The plan is as long as any route that the search came across.
-  claim every sweep.run(_, _, _) returned found { found.route.size <= result.plan.stays.size }
+  claim every sweep.run(_, _, _, _) returned found { found.route.size <= result.plan.stays.size }
 
   (route, is_longest) = longest_route(Pasture(farm), max_work)
   var plan = Plan(farm)
@@ -70,16 +72,25 @@ fn longest_route(take pasture: Pasture, max_work: Int) -> (List<Size>, Bool) {
   proved require pasture.is_valid()
   claim (old pasture).allows(result.0) and (old pasture).stops(result.0)
   claim if result.1 { (old pasture).lasts_at_most(result.0.size) }
-  claim every sweep.run(_, _, _) returned found { found.route.size <= result.0.size }
+  claim every sweep.run(_, _, _, _) returned found { found.route.size <= result.0.size }
 
   var best = List<Size>(), width = first_width, work = 0, sweeps = 0
   var tolls = Tolls(pasture)
+  for_all_bookings = Frozen.of(Reserves(pasture, pasture.days()))
   loop {
     // All that has been closed is of no use to a route that would beat the best.
     invariant pasture.narrows(old pasture, best.size + 1) and (old pasture).allows(best)
     invariant (best.is_empty() and pasture == old pasture) or (old pasture).stops(best)
 
-    found = sweep.run(pasture, edit tolls, width)
+    // If no plan gets as far as a booking, saving for it can cost days. So now and then a sweep
+    // saves only for those that it has to keep to beat the best.
+    saved = if (sweeps + 1) % sweeps_per_short_view != 0 {
+      for_all_bookings
+    } else {
+      Frozen.of(Reserves(pasture, best.size + 1))
+    }
+
+    found = sweep.run(pasture, saved, edit tolls, width)
     if found.route.size >= best.size {
       proof stops_in_the_wider(pasture, old pasture, found.route, best.size + 1)
     }
@@ -90,7 +101,7 @@ fn longest_route(take pasture: Pasture, max_work: Int) -> (List<Size>, Bool) {
 
     work += found.work
     if work >= max_work { return (best, false) }
-    tolls.raise(found.eaten_out, found.route.size)
+    if found.setback is some(setback) { tolls.raise(setback.eaten_out, setback.day) }
     if pasture.has_long_walks { tolls.save_a_refuge(pasture, found.route.size) }
     sweeps += 1
     if sweeps % sweeps_per_width == 0 { width *= 2 }

@@ -124,7 +124,8 @@ test "a plan that's called the longest after one sweep isn't beaten by more" {
   hasty = find_plan(farm, 0)
   if hasty.ending is :short(_, true) {
     var tolls = Tolls(Pasture(farm))
-    expect sweep.run(Pasture(farm), edit tolls, 64).route.size <= hasty.plan.stays.size
+    expect sweep.run(Pasture(farm), Reserves(Pasture(farm), 0), edit tolls, 64).route.size
+      <= hasty.plan.stays.size
   }
 }
 
@@ -151,4 +152,34 @@ test "a farm with only gates keeps its plan, down to how ties are broken" {
   }
 
   expect find_plan(farm_with_drought(), plenty).names() == "5554440006669997722211AAAAAAAA"
+}
+
+// A holds just 8 feeds, and the other paddocks hold 1 each. Every paddock has a gate to every
+// other.
+fn yard_and_others(others: Int, yard: Str) -> Farm {
+  var lines: List<Text> = ["paddock A; cover 8; {yard}"]
+  for at in 0..others {
+    lines.push("paddock P{at}; cover 1; gate A, P{at}")
+    for other in 0..at { lines.push("gate P{at}, P{other}") }
+  }
+
+  farm_of(30, lines.map(line => line[..]))
+}
+
+test "the first sweep already saves grass for every booking, and lets the rest be eaten" {
+  farm =
+    yard_and_others(22, "booked 2027-03-10; booked 2027-03-20; booked 2027-03-27 to 2027-03-30")
+  expect find_plan(farm, 0).ending == :complete
+}
+
+test "a booking that its paddock could never feed doesn't cost the earlier ones" {
+  farm = yard_and_others(30, "booked 2027-03-15; booked 2027-03-20 to 2027-03-30")
+  expect find_plan(farm, 0).plan.stays.size == 26
+}
+
+test "grass isn't kept for a booking that no plan lasts until" {
+  dry_spell = "water yes; water no from 2027-03-09; water yes from 2027-03-23"
+  farm = yard_and_others(12, "{dry_spell}; booked 2027-03-23 to 2027-03-30")
+  outcome = find_plan(farm, 5_000_000)
+  expect outcome.plan.stays.size == 20 and outcome.ending == :short(:grass, true)
 }

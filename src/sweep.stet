@@ -4,6 +4,7 @@
 part proofs/sweep
 
 import ./pasture { Feeds, Pasture }
+import ./reserves { Reserves }
 import ./routes { feeds_from, herd_after }
 import ./tolls { Tolls }
 
@@ -14,12 +15,19 @@ const max_walk_cost = 60
 // More than all the gates that a plan could go through, at 1000 a day for 10,000 years.
 const overriding_cost = 1 << 32
 
+// More than all of a plan's other costs. It's paid once, by a way that eats a booking's grass.
+const starving_cost = 1 << 60
+
 pub data Sweep {
-  route: List<Size>,      // the cheapest of the longest routes that were found
-  is_exhaustive: Bool,    // whether the beam was wide enough to keep every different way
-  eaten_out: List<Size>,  // the paddocks that it could have gone on into, if they still had grass
-  work: Int,              // roughly in proportion to the time taken
+  route: List<Size>,    // the cheapest of the longest routes that were found
+  is_exhaustive: Bool,  // whether the beam was wide enough to keep every different way
+  setback: Setback?,    // none if the route fills the period
+  work: Int,            // roughly in proportion to the time taken
 }
+
+// The first day when no way could go on without starving a booking, or go on at all. `eaten_out`
+// has the paddocks that one could have gone on into, if they still had grass to spare.
+pub data Setback { day: Size, eaten_out: List<Size> }
 
 // One way of getting through the days so far. `step` is its place in the trail.
 data Way { eaten: List<Feeds>, cost: Int, step: Size?, route: ProofOnly<List<Size>> }
@@ -38,7 +46,7 @@ data Beam {
   work: Int = 0,
 }
 
-pub fn run(pasture: Pasture, edit tolls: Tolls, width: Size) -> Sweep {
+pub fn run(pasture: Pasture, reserves: Reserves, edit tolls: Tolls, width: Size) -> Sweep {
   require width >= 1
   proved require pasture.is_valid()
 
@@ -55,13 +63,18 @@ pub fn run(pasture: Pasture, edit tolls: Tolls, width: Size) -> Sweep {
   }
 
   beam.ways[pasture.start].push(unmoved)
+  var setback: Setback? = none
   spec var days_filled = 0
   for day in 0..pasture.days() {
     // Every way is safe. Until one is dropped, every safe route has a way that has eaten the same.
     invariant days_filled == day and are_safe(beam.ways, pasture, day)
     invariant if beam.is_exhaustive { stand_for_all(beam.ways, pasture, day) }
 
-    next = beam.next_ways(pasture, edit tolls, day)
+    next = beam.next_ways(pasture, reserves, edit tolls, day)
+    if setback is none and not next.any(has_hope) {
+      setback = Setback { day, eaten_out: beam.open_nearby(pasture, day) }
+    }
+
     if next.all(ways => ways.is_empty()) { break }
 
     if beam.is_exhaustive {
@@ -77,12 +90,17 @@ pub fn run(pasture: Pasture, edit tolls: Tolls, width: Size) -> Sweep {
   }
 
   route = beam.cheapest_route()
-  eaten_out = if route.size < pasture.days() { beam.open_nearby(pasture, route.size) } else { [] }
-  Sweep { route, eaten_out, is_exhaustive: beam.is_exhaustive, work: beam.work }
+  Sweep { route, setback, is_exhaustive: beam.is_exhaustive, work: beam.work }
 }
 
 // Returns the ways of going on for one more day, by the paddock that the herd is then in.
-fn Beam.next_ways(edit self, pasture: Pasture, edit tolls: Tolls, day: Size) -> List<List<Way>> {
+fn Beam.next_ways(
+  edit self,
+  pasture: Pasture,
+  reserves: Reserves,
+  edit tolls: Tolls,
+  day: Size,
+) -> List<List<Way>> {
   proved require pasture.is_valid(), @width >= 1
   proved require are_safe(@ways, pasture, day), are_traced(@ways, @trail)
   claim @ways == old @ways and @width == old @width and (old @is_exhaustive or not @is_exhaustive)
@@ -95,7 +113,7 @@ fn Beam.next_ways(edit self, pasture: Pasture, edit tolls: Tolls, day: Size) -> 
   for to in 0..pasture.paddocks {
     invariant next.size == to and are_traced(next, @trail) and are_traced(@ways, @trail)
 
-    arrivals = @arrivals(pasture, edit tolls, day, to)
+    arrivals = @arrivals(pasture, reserves, edit tolls, day, to)
     spec offered = arrivals
     kept = @keep_cheapest(arrivals, to)
     proof keeps_safe_ways(@ways, offered, kept, pasture, day, to)
@@ -105,7 +123,14 @@ fn Beam.next_ways(edit self, pasture: Pasture, edit tolls: Tolls, day: Size) -> 
   next
 }
 
-fn Beam.arrivals(self, pasture: Pasture, edit tolls: Tolls, day: Size, to: Size) -> List<Arrival> {
+fn Beam.arrivals(
+  self,
+  pasture: Pasture,
+  reserves: Reserves,
+  edit tolls: Tolls,
+  day: Size,
+  to: Size,
+) -> List<Arrival> {
   proved require pasture.is_valid()
   claim every arrival in result {
     can_enter(@ways, arrival.from, arrival.rank, pasture, day, to)
@@ -116,6 +141,7 @@ fn Beam.arrivals(self, pasture: Pasture, edit tolls: Tolls, day: Size, to: Size)
   }
 
   allowance = pasture.allowance[day][to]
+  limit = reserves.limit(day, to)
   var arrivals = List<Arrival>()
   for index, from in pasture.reach[day].near[to] {
     gates = pasture.reach[day].gates[to][index]
@@ -124,7 +150,8 @@ fn Beam.arrivals(self, pasture: Pasture, edit tolls: Tolls, day: Size, to: Size)
 
       feeds_left = allowance - way.eaten[to]
       cost = if from == to { 0 } else { cost_of_move(pasture, tolls, gates, feeds_left) }
-      arrivals.push(Arrival { from, rank, cost: way.cost + cost + tolls.charge(day, to) })
+      penalty = if way.eaten[to] >= limit and way.cost < starving_cost { starving_cost } else { 0 }
+      arrivals.push(Arrival { from, rank, cost: way.cost + cost + penalty + tolls.charge(day, to) })
     }
   }
 
@@ -189,13 +216,14 @@ fn Beam.keep_cheapest(edit self, take arrivals: List<Arrival>, to: Size) -> List
   kept
 }
 
-// Returns the paddocks that are open on this day, and in reach of any way in the beam.
+// Whether any of these ways has left the grass that's set aside for bookings.
+fn has_hope(ways: List<Way>) -> Bool { ways.any(way => way.cost < starving_cost) }
+
+// Returns the paddocks that are open on this day, and in reach of any such way in the beam.
 fn Beam.open_nearby(self, pasture: Pasture, day: Size) -> List<Size> {
   var found = List<Size>()
   for at, near in pasture.reach[day].near {
-    if pasture.allowance[day][at] > 0 and near.any(from => not @ways[from].is_empty()) {
-      found.push(at)
-    }
+    if pasture.allowance[day][at] > 0 and near.any(from => has_hope(@ways[from])) { found.push(at) }
   }
 
   found

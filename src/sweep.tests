@@ -7,9 +7,9 @@ test "a narrow sweep is safe, and says that it's exhaustive only if it found the
   longest = model.longest([])
   var tolls = Tolls(pasture)
   for width in 1..=3 {
-    found = run(pasture, edit tolls, width)
+    found = run(pasture, Reserves(pasture, pasture.days()), edit tolls, width)
     for day, at in found.route { expect model.allows(found.route[..day], at) }
     if found.is_exhaustive { expect found.route.size == longest }
-    tolls.raise(found.eaten_out, found.route.size)
+    if found.setback is some(setback) { tolls.raise(setback.eaten_out, setback.day) }
   }
 }

@@ -23,6 +23,7 @@ class Paddock:
 
 
 # The places are numbered, with the lanes last. `closures` has a place, a first day and a last.
+# `bookings` has the paddock for each day that's booked.
 @dataclass
 class Layout:
     paddocks: int
@@ -30,6 +31,7 @@ class Layout:
     lanes: int = 0
     walk: int = 1
     closures: list = field(default_factory=list)
+    bookings: dict = field(default_factory=dict)
 
     def name(self, place):
         return f"P{place}" if place < self.paddocks else f"L{place}"
@@ -109,6 +111,7 @@ def farm_file(paddocks, layout, days):
     for at, paddock in enumerate(paddocks):
         lines += [f"paddock P{at}", f"area {float(paddock.area)}", f"cover {paddock.cover}"]
         lines += [f"residual {RESIDUAL}"] + closed_lines(layout, at)
+        lines += [f"booked {date(day)}" for day, booked in layout.bookings.items() if booked == at]
         water = ["yes" if is_wet else "no" for is_wet in paddock.water]
         for keyword, values in [("growth", paddock.growth), ("water", water)]:
             for day, value in enumerate(values):
@@ -136,6 +139,7 @@ def replay(rows, paddocks, layout):
         assert shown_date == str(date(day)), row
         follow(move, herd, at, layout, day)
         assert paddocks[at].water[day], row
+        assert layout.bookings.get(day, at) == at, row
         covers = [cover + paddock.growth[day] for cover, paddock in zip(covers, paddocks)]
         assert int(before) == math.floor(covers[at]), row
         covers[at] -= APPETITE / paddocks[at].area
@@ -144,13 +148,14 @@ def replay(rows, paddocks, layout):
         herd = at
 
 
-def check(seed, layout, days):
+def check(seed, layout, days, booked_days=0):
     print(f"seed {seed}: {layout.paddocks} paddocks, walk {layout.walk}, {days} days", flush=True)
     rng = random.Random(seed)
     route = hidden_route(rng, layout, days)
     first_dry_day = rng.randrange(days // 2, days - 14)
     drought = range(first_dry_day, first_dry_day + 14)
     paddocks = [paddock_for(rng, at, route, drought) for at in range(layout.paddocks)]
+    layout.bookings = {day: route[day] for day in rng.sample(range(days), booked_days)}
     text = farm_file(paddocks, layout, days)
     ran = subprocess.run([os.environ["PROGRAM"], "-"], input=text, capture_output=True, text=True)
     assert ran.returncode == 0, ran.stdout[-400:] + ran.stderr
@@ -171,3 +176,8 @@ for seed, walk in [(0, 5), (6, 5), (2, 1000)]:
     flooded = along_lanes(random.Random(seed), 100, walk, days=365)
     flooded.closures = [(lane, day, day + 15) for day in [100, 250] for lane in range(100, 125)]
     check(seed, flooded, days=365)
+
+# Some days of the hidden route are booked, so each needs the herd nearby and its grass saved.
+for seed in range(3):
+    check(seed, grid(7), days=365, booked_days=50)
+    check(seed, along_lanes(random.Random(seed), 100, 1000, days=365), days=365, booked_days=50)
