@@ -11,6 +11,7 @@ import ./tolls { Tolls }
 const move_cost = 100
 const gate_cost = 3
 const max_walk_cost = 60
+const last_feed_cost = 150
 
 // More than all the gates that a plan could go through, at 1000 a day for 10,000 years.
 const overriding_cost = 1 << 32
@@ -142,6 +143,10 @@ fn Beam.arrivals(
 
   allowance = pasture.allowance[day][to]
   limit = reserves.limit(day, to)
+
+  // A booking leaves only the ways that reach one paddock, and they may all have walled themselves
+  // in. So once the tidiest sweep has failed, the herd tries to leave a feed to come back through.
+  keeps_ways_open = tolls.is_raised and not pasture.booked.is_empty()
   var arrivals = List<Arrival>()
   for index, from in pasture.reach[day].near[to] {
     gates = pasture.reach[day].gates[to][index]
@@ -149,9 +154,10 @@ fn Beam.arrivals(
       if way.eaten[to] >= allowance { continue }
 
       feeds_left = allowance - way.eaten[to]
-      cost = if from == to { 0 } else { cost_of_move(pasture, tolls, gates, feeds_left) }
-      penalty = if way.eaten[to] >= limit and way.cost < starving_cost { starving_cost } else { 0 }
-      arrivals.push(Arrival { from, rank, cost: way.cost + cost + penalty + tolls.charge(day, to) })
+      var cost = if from == to { 0 } else { cost_of_move(pasture, tolls, gates, feeds_left) }
+      if keeps_ways_open and feeds_left == 1 { cost += last_feed_cost }
+      if way.eaten[to] >= limit and way.cost < starving_cost { cost += starving_cost }
+      arrivals.push(Arrival { from, rank, cost: way.cost + cost + tolls.charge(day, to) })
     }
   }
 

@@ -181,3 +181,4 @@ for seed, walk in [(0, 5), (6, 5), (2, 1000)]:
 for seed in range(3):
     check(seed, grid(7), days=365, booked_days=50)
     check(seed, along_lanes(random.Random(seed), 100, 1000, days=365), days=365, booked_days=50)
+check(0, grid(15), days=1096, booked_days=150)
