@@ -81,6 +81,8 @@ pub fn parse(text: Str) -> Farm {
 }
 
 fn refuse_double_bookings(farm: Farm) {
+  claim fails == any day in 0..farm.dates.size { farm.booked_on(day).size > 1 }
+
   for day, date in farm.dates {
     booked = farm.booked_on(day)
     if booked.size > 1 {

@@ -1,8 +1,8 @@
 // The grazing rules. A Plan can only be built here, a day at a time, and can never break them.
 import ./farm { Farm, Figure, Paddock }
 import ./routes {
-  feeds_from, is_best_way, is_closed, is_one_move, is_open_way, is_safe_next, is_safe_route,
-  keeps_bookings,
+  feeds_from, is_best_way, is_booked, is_closed, is_one_move, is_open_way, is_safe_next,
+  is_safe_route, keeps_bookings,
 }
 import ./walks { Walks, lists_the_gates, reach_every_move, take_the_best_way }
 
@@ -199,6 +199,12 @@ pub fn Plan.graze(edit self, at: Size) -> Bool {
   if not @prospect(at).is_safe() { return false }
 
   day = @stays.size
+  prove every booking in @farm.bookings {
+    if booking.span.first <= @farm.dates[day] <= booking.span.last {
+      is_booked(@farm, day, booking.paddock) and booking.paddock == at
+    }
+  }
+
   proof take_the_best_way(@walks, @farm, day, @herd(), at)
   var grass = List.filled_by(@grass.size, each => {
     @grass[each] + weigh(@farm.paddocks[each].growth[day], @farm.paddocks[each])
