@@ -137,6 +137,8 @@ fn daily_reach(farm: Farm) -> List<Frozen<Reach>> {
   var days = List<Frozen<Reach>>()
   for day in 0..farm.dates.size {
     invariant days.size == day
+
+    // A shared Reach is as right for its day as a new one.
     invariant every done, reach in days { lists_the_moves(farm, done, reach.near) }
 
     is_unchanged = day > 0 and farm.closed_on(day) == farm.closed_on(day - 1)

@@ -1,8 +1,8 @@
 // The grazing rules. A Plan can only be built here, a day at a time, and can never break them.
 import ./farm { Farm, Figure, Paddock }
 import ./routes {
-  feeds_from, is_best_way, is_booked, is_closed, is_one_move, is_open_way, is_safe_next,
-  is_safe_route, keeps_bookings,
+  is_best_way, is_booked, is_closed, is_one_move, is_open_way, is_safe_next, is_safe_route,
+  keeps_bookings,
 }
 import ./walks { Walks, lists_the_gates, reach_every_move, take_the_best_way }
 
@@ -111,14 +111,6 @@ pub proof fn follows_a_safe_route(plan: Plan) { claim is_safe_route(plan.farm, p
 pub proof fn offers_every_safe_day(plan: Plan, at: Size) {
   require plan.stays.size < plan.farm.dates.size, at < plan.farm.paddocks.size
   claim plan.prospect(at).is_safe() == is_safe_next(plan.farm, plan.route(), at)
-
-  counts_the_same_feeds(plan.stays, at, plan.stays.size)
-}
-
-proof fn counts_the_same_feeds(stays: [Stay], at: Int, days: Int) {
-  require 0 <= days <= stays.size
-  claim feeds_from(stays.map(stay => stay.paddock)[..days], at)
-    == stays[..days].count(stay => stay.paddock == at)
 }
 
 // Returns the weight of grass that this cover comes to, over the whole paddock.
