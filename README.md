@@ -114,6 +114,26 @@ In a file with any of these lines, a lack of access reads like this:
 
     No open way of at most 2 gates leads from Home to a paddock that has both grass and water that day: Hay (closed), Far.
 
+## Bookings
+    paddock Yard
+      booked 2027-03-05
+      booked 2027-04-10 to 2027-04-12
+
+Under a paddock, `booked` puts the herd there on that day, or on those days, including both. The
+planner saves the paddock's grass and brings the herd near in time. On other days the paddock is used
+as usual. A booking closes nothing, so the herd may walk through other paddocks to get there.
+
+A paddock may have several bookings, which may overlap. Days outside the period have no effect. A file
+that books two paddocks for the same day of the period is refused, with the earliest such day.
+
+The herd never goes anywhere else on a booked day. So if a booking can't be kept, the plan stops there:
+
+    Planned only 4 of 12 days. Water ran out on 2027-03-05.
+    Yard is booked that day, but it's dry.
+
+Bookings make the search harder. With 225 paddocks, three years, little grass to spare and a booking
+each week, it missed a whole plan on half of the farms tried, at the default effort.
+
 ## What's proved and what's tested
 `stet prove --list-claims` lists the claims. They're about runs that finish: it isn't proved that the
 program never crashes or runs out of memory.
@@ -121,6 +141,7 @@ program never crashes or runs out of memory.
 **Proved,** of every plan that can be built for the farm as it was read (src/plan.stet):
 - No paddock is grazed below its residual. One that ends below it has no less than it began with.
 - The herd has water every day.
+- On a booked day, the herd is in the booked paddock and no other.
 - Each walk leads gate by gate from where the herd was, within the limit. The herd never enters or
   stays in a closed place, and never stays in a lane.
 - No open way within the limit passes through fewer paddocks, or as few with fewer gates. Breaking a
@@ -133,12 +154,13 @@ program never crashes or runs out of memory.
   go on from its last day, and the shortage that's chosen is the true one, as NOTES.md defines them.
   The lines that report this, such as "Planned the whole period" and "Water ran out", are only tested.
 - If the report ends with "No safe plan is longer", then none is. That's among all the plans that
-  keep the rules above, so it counts every walk that's allowed.
+  keep the rules above, so it counts every walk that's allowed, and only plans that keep the bookings.
 - The plan is as long as the route that any pass of the search returned. It isn't proved that the
   search finds a long one, or that it's ever sure.
 - The search proposes only safe days. Each is still put through the rules on every run.
 - The work that the search is allowed is in proportion to `--effort`. That it uses it is only tested.
-- The work of looking ahead for dead ends doesn't grow with the days that lie beyond the plan.
+- The work of looking ahead for dead ends doesn't grow with the days that lie beyond the plan. That
+  doesn't cover setting grass aside for bookings.
 
 **Proved,** of each paddock once its lines have been read (src/farm_file.stet):
 - Its area, cover, residual, growth and water are its own, or else those of `every paddock`. Each
@@ -149,17 +171,24 @@ program never crashes or runs out of memory.
 - The check for an unsettled shut-off finds the paddock's earliest, and finds none if there is none.
   The complaint, and that a settled paddock is then accepted, are only tested.
 
+**Proved,** of the bookings once they've been read (src/farm_file.stet):
+- The check for double bookings fails just when two paddocks are booked for one day of the period.
+  The day and the paddocks that it names are only tested.
+
 **Only tested:**
-- Reading the lines themselves: their words, figures, dates, names, comments, gates, `walk` and
-  closures, which place each belongs to, putting them together into a farm, and the complaints about
-  them. A slip there would give a safe plan for the wrong farm. For 20,000 drawn files, the water on
-  each day, or the paddock and date that are complained of, is compared with a model.
+- Reading the lines themselves: their words, figures, dates, names, comments, gates, `walk`, closures
+  and bookings, which place each belongs to, putting them together into a farm, and the complaints
+  about them. A slip there would give a safe plan for the wrong farm. For 20,000 drawn files, the
+  water on each day, or the paddock and date that are complained of, is compared with a model.
 - The rest of the report, including the table, the names in its Move column and the paddocks that a
-  shortage names, printing it, and the other exit codes. For 200 small farms, what's printed is
+  shortage names, printing it, and the other exit codes. For 300 small farms, what's printed is
   compared with a model. On 500 grids of paddocks and lanes, so is each way that's chosen.
 - How long a plan the search finds, how few moves it has and how short its walks are. For length,
   hundreds of small farms are compared with a model that tries every route. Farms of up to 225
   paddocks and three years, and of 100 along lanes that flood, are built around a hidden whole plan.
   What's printed for them is replayed gate by gate, with exact fractions.
-- That a file with no `walk`, `lane` or `closed` line gets the plan that it got before those existed.
+- That grass is saved for a booking, and the herd brought near in time. Some of the small farms have
+  bookings, and some of the large ones have 50 or 150 days of their hidden plan booked.
+- That a file with no `walk`, `lane`, `closed` or `booked` line gets the plan that it got before those
+  existed.
 - That a period which ends in 9999 doesn't slow down the search as a whole.
