@@ -140,24 +140,26 @@ program never crashes or runs out of memory.
 
 **Proved,** of every plan that can be built for the farm as it was read (src/plan.stet):
 - No paddock is grazed below its residual. One that ends below it has no less than it began with.
-- The herd has water every day.
-- On a booked day, the herd is in the booked paddock and no other.
+- The herd has water on every day of the plan.
+- On each booked day of the plan, the herd is in the booked paddock. A short plan may stop before a
+  booking, even one that could have been kept.
 - Each walk leads gate by gate from where the herd was, within the limit. The herd never enters or
   stays in a closed place, and never stays in a lane.
 - No open way within the limit passes through fewer paddocks, or as few with fewer gates. Breaking a
   further tie by the file's order is only tested.
 - Each paddock's grass is what it began with, plus what has grown, less what the herd has eaten.
-- A paddock is refused for a day only if no walk there would keep those rules.
+- A paddock is ruled out for a day only if going there would break one of these rules.
 
 **Proved,** of the search (src/search.stet):
-- A plan gets exit code 0 only if it fills the period. If it doesn't fill it, the herd can't safely
-  go on from its last day, and the shortage that's chosen is the true one, as NOTES.md defines them.
-  The lines that report this, such as "Planned the whole period" and "Water ran out", are only tested.
+- A plan gets exit code 0 only if it fills the period.
+- A short plan stops only when the herd can't safely go on, and what ran out is true of that plan, as
+  NOTES.md defines it. That may not be what you need to mend. If a booked paddock will be dry, the
+  plan may eat it bare first, and then say that grass ran out.
 - If the report ends with "No safe plan is longer", then none is. That's among all the plans that
   keep the rules above, so it counts every walk that's allowed, and only plans that keep the bookings.
-- The plan is as long as the route that any pass of the search returned. It isn't proved that the
-  search finds a long one, or that it's ever sure.
-- The search proposes only safe days. Each is still put through the rules on every run.
+- You get the longest plan that any pass of the search found. It isn't proved that the search finds a
+  long one, or that it's ever sure that none is longer.
+- The search proposes only safe days. Each is still checked against the rules on every run.
 - The work that the search is allowed is in proportion to `--effort`. That it uses it is only tested.
 - The work of looking ahead for dead ends doesn't grow with the days that lie beyond the plan. That
   doesn't cover setting grass aside for bookings.
@@ -173,16 +175,17 @@ program never crashes or runs out of memory.
 
 **Proved,** of the bookings once they've been read (src/farm_file.stet):
 - The check for double bookings fails just when two paddocks are booked for one day of the period.
-  The day and the paddocks that it names are only tested.
+  That the file is then refused, and the day and the paddocks that are named, are only tested.
 
 **Only tested:**
 - Reading the lines themselves: their words, figures, dates, names, comments, gates, `walk`, closures
   and bookings, which place each belongs to, putting them together into a farm, and the complaints
   about them. A slip there would give a safe plan for the wrong farm. For 20,000 drawn files, the
   water on each day, or the paddock and date that are complained of, is compared with a model.
-- The rest of the report, including the table, the names in its Move column and the paddocks that a
-  shortage names, printing it, and the other exit codes. For 300 small farms, what's printed is
-  compared with a model. On 500 grids of paddocks and lanes, so is each way that's chosen.
+- Writing the plan out: the table and its covers, lines such as "Planned the whole period" and "Water
+  ran out", the reasons and names that follow them, and the other exit codes. For 300 small farms,
+  what's printed is compared with a model. On 500 grids of paddocks and lanes, so is each way that's
+  chosen.
 - How long a plan the search finds, how few moves it has and how short its walks are. For length,
   hundreds of small farms are compared with a model that tries every route. Farms of up to 225
   paddocks and three years, and of 100 along lanes that flood, are built around a hidden whole plan.
