@@ -846,3 +846,75 @@ test "a booking that clashes, is misplaced, runs backward or is misspelled is re
     )
   })
 }
+
+const not_for_gates = "a gate can't be closed or booked. To shut one way, make it a lane and close "
+  + "that. If this line is for a paddock or lane, move it above the gate"
+
+test "a gate can't be closed or booked" with scenarios {
+  closed = """
+    period 2027-03-01 to 2027-03-03
+    appetite 100
+    start Home
+    every paddock
+      area 1
+      cover 1600
+      residual 1500
+      growth 0
+      water yes
+    paddock Home
+    paddock Ridge
+    paddock Top
+
+    gate Home, Ridge
+      closed 2027-03-02 to 2027-03-02
+    gate Ridge, Top
+    """
+  booked = """
+    period 2027-03-01 to 2027-03-03
+    appetite 100
+    start Home
+    every paddock
+      area 1
+      cover 1800
+      residual 1500
+      growth 0
+      water yes
+    paddock Yard
+    paddock Home
+    gate Home, Yard
+
+    # the vet comes
+    booked 2027-03-02
+    """
+  farm = each(closed, booked)
+  with_tool(() => {
+    expect run_command("-", input: farm) == refusal("line 15: {not_for_gates}")
+  })
+}
+
+test "gates may stand among a paddock's other lines" with scenarios {
+  farm = farm_until(3, """
+      cover 1600
+    paddock Home
+      gate Home, Ridge
+      cover 1700
+      closed 2027-03-02 to 2027-03-02
+    paddock Ridge
+      booked 2027-03-02
+      gate Ridge, Home
+      cover 1600
+    """)
+  with_tool(() => {
+    expect run_command("-", input: farm) == CommandResult {
+      stdout: """
+        Date        Paddock  Move        Cover before  Cover after  Residual
+        2027-03-01  Home     stay                1700         1600      1500
+        2027-03-02  Ridge    from Home           1600         1500      1500
+        2027-03-03  Home     from Ridge          1600         1500      1500
+
+        Planned the whole period of 3 days.
+
+        """,
+    }
+  })
+}
