@@ -520,3 +520,52 @@ test "the earliest day of the period that's booked for two paddocks is named" {
       == "more than one paddock is booked for {date}: River Flat, Hill"
   }
 }
+
+// Each of these may stand under a paddock, where it's no mistake by itself.
+const kinds_of_line: List<Text> = [
+  "gate Home, River Flat",
+  "\tGATE Home, River Flat # by the ford",
+  "closed",
+  "  Closed 2027-02-28 to 2027-02-28#flood",
+  "closed 2030-01-01 to 2030-01-02",
+  "booked 2027-02-28",
+  "  BOOKED 2030-01-01 to 2030-01-02",
+  "",
+  " \t\r",
+  "# gate Home, River Flat",
+  "growth 1 from DATE",
+]
+
+test "a closure or a booking is refused just after a gate, and otherwise is its paddock's" {
+  var rng = random.new(each(0..2000)), text: Text = sample
+  var words = List<Text>(), first_mistake: Int? = none
+  for index in 0..6 {
+    line = kinds_of_line[rng.below(kinds_of_line.size)].replace("DATE", "203{index}-01-01")
+    text.add("\n{line}")
+    lower = line.lower_ascii()
+    word = lower.words().first() else continue
+    if word is "closed" | "booked" and words.last() == "gate" and first_mistake is none {
+      first_mistake = sample.lines().size + index + 1
+    }
+
+    if word != "#" { words.push(word) }
+  }
+
+  farm = parse(text) catch e {
+    expect e.line == first_mistake and e.message.starts_with("a gate can't be closed or booked")
+    return
+  }
+
+  expect first_mistake is none
+  expect farm.closures.map(closure => closure.place)
+    == List.filled(words.count(word => word == "closed"), Size(1))
+  expect farm.bookings.map(booking => booking.paddock)
+    == List.filled(words.count(word => word == "booked"), Size(1))
+}
+
+test "a gate can't be closed or booked under any heading, or under none" {
+  heading = each("", "every paddock", "lane Race", "paddock Hill")
+  line = each("closed", "closed for repairs", "booked 2027-03-01", "booked")
+  expect complaint("gate River Flat, Home", "{heading}\ngate River Flat, Home\n{line}")
+    .starts_with("6: a gate can't be closed or booked")
+}
