@@ -1,10 +1,8 @@
 # Notes
 
 ## Open questions about the spec
-- What should happen when a booking can't be kept, because the paddock is short of grass, dry, closed
-  or out of reach that day? The ticket doesn't say. The herd may go nowhere else, so the plan stops
-  the day before, even if other paddocks could feed it, and the report names the booking. Such a file
-  isn't refused, even if it both books and closes a paddock for one day.
+- Should a `closed` or `booked` line straight after `start Home` be refused too? It could be meant for
+  Home, but it belongs to the latest heading. Only gates were asked for, so it's accepted.
 
 ## Rules that must always hold
 1. No paddock is ever grazed below its residual.
@@ -23,7 +21,9 @@
 9. A file with no `walk`, `lane`, `closed` or `booked` line gets exactly the plan that it got before
    there were such lines, about as fast.
 10. The herd is never planned into another paddock on a day that I've booked.
-11. A file that was accepted before there were bookings gets exactly the same answer, about as fast.
+11. A file that was accepted before there were bookings gets exactly the same answer, about as fast,
+    unless rule 12 refuses it.
+12. A `closed` or `booked` line straight after a gate never gets a plan.
 
 ## Other rules that a user would notice
 - Each morning the herd stays, or walks to one paddock through at most `walk` gates. It may pass

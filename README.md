@@ -114,6 +114,19 @@ In a file with any of these lines, a lack of access reads like this:
 
     No open way of at most 2 gates leads from Home to a paddock that has both grass and water that day: Hay (closed), Far.
 
+A gate can't be closed or booked. A `closed` or `booked` line straight after a `gate` line is refused,
+whatever blank lines, comments or indentation come between. Otherwise, gates may stand among a
+paddock's lines. To shut one way and leave both paddocks open, put a lane in place of
+`gate Home, Ridge`, and close that:
+
+    walk 2
+    gate Home, Crossing
+    gate Crossing, Ridge
+    lane Crossing
+      closed 2027-03-02 to 2027-03-02
+
+That way now has two gates, so `walk` has to be at least 2. The limit is for the whole farm.
+
 ## Bookings
     paddock Yard
       booked 2027-03-05

@@ -45,6 +45,7 @@ data Draft {
   start: Line? = none,
   walk: WalkLimit? = none,
   gates: List<Line> = [],
+  is_after_gate: Bool = false,  // whether the latest line is a gate
   defaults: Facts = Facts {},
   is_in_defaults: Bool = false,  // whether the latest heading is "every paddock"
   sections: List<Section> = [],
@@ -110,6 +111,10 @@ fn Draft.add(edit self, line: Line) {
     "gate" => @gates.push(line)
     "paddock" | "lane" => @add_place(line)
     "every" if line.rest().lower_ascii() == "paddock" => @is_in_defaults = true
+    "closed" | "booked" if @is_after_gate => fail line.mistake(
+      "a gate can't be closed or booked. To shut one way, make it a lane and close that. If this "
+        + "line is for a paddock or lane, move it above the gate"
+    )
     "closed" => @add_closure(line)
     "booked" => @add_booking(line)
     _ if @is_in_defaults => @defaults.add(line, expected: "area, cover, residual, growth or water")
@@ -124,6 +129,8 @@ fn Draft.add(edit self, line: Line) {
       section.facts.add(line, expected: "area, cover, residual, growth, water, closed or booked")
     }
   }
+
+  @is_after_gate = line.keyword == "gate"
 }
 
 fn Draft.add_place(edit self, line: Line) {

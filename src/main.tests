@@ -640,7 +640,7 @@ test "a booking that can't be kept ends the plan, though there's grass elsewhere
   (yard, shortage, faults) = each(
     ("cover 1599\ngate Home, Yard", "Grass", no_feed),
     ("cover 1600\ngate Home, Yard\nwater no", "Water", "it's dry"),
-    ("cover 1600\ngate Home, Yard\nclosed", "Access", "it's closed"),
+    ("cover 1600\nclosed\ngate Home, Yard", "Access", "it's closed"),
     ("cover 1600", "Access", "no gate leads there from Home"),
     ("cover 1600\nwalk 2", "Access", "no open way of at most 2 gates leads there from Home"),
     ("cover 0\nwater no\nclosed", "Grass", "{no_feed}, and it's dry, and it's closed"),
@@ -916,5 +916,21 @@ test "gates may stand among a paddock's other lines" with scenarios {
 
         """,
     }
+  })
+}
+
+test "one way is shut by closing a lane, as README.md shows" with scenarios {
+  crossing = """
+    walk 2
+    gate Home, Crossing
+    gate Crossing, Ridge
+    lane Crossing
+      closed 2027-03-02 to 2027-03-02
+    """
+  expect readme.contains(crossing.replace("\n", "\n    "))
+  farm = farm_until(2, "cover 1600\npaddock Home\npaddock Ridge\n{crossing}")
+  with_tool(() => {
+    expect run_command("-", input: farm).stdout.contains("Access ran out on 2027-03-02.")
+    expect run_command("-", input: farm.replace("closed", "#")).exit_code == 0
   })
 }
