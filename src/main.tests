@@ -934,3 +934,33 @@ test "one way is shut by closing a lane, as README.md shows" with scenarios {
     expect run_command("-", input: farm.replace("closed", "#")).exit_code == 0
   })
 }
+
+test "a closed paddock doesn't hide that no way leads to its booking" with scenarios {
+  farm = farm_until(4, """
+      cover 3000
+    walk 2
+    gate Home, Race
+    gate Race, Yard
+    paddock Home
+    lane Race
+      closed
+    paddock Yard
+      closed 2027-03-03 to 2027-03-03
+      booked 2027-03-03
+    """)
+  with_tool(() => {
+    expect run_command("-", input: farm) == CommandResult {
+      exit_code: 1,
+      stdout: """
+        Date        Paddock  Move  Cover before  Cover after  Residual
+        2027-03-01  Home     stay          3000         2900      1500
+        2027-03-02  Home     stay          2900         2800      1500
+
+        Planned only 2 of 4 days. Access ran out on 2027-03-03.
+        Yard is booked that day, but it's closed, and no open way of at most 2 gates leads there from Home.
+        No safe plan is longer.
+
+        """,
+    }
+  })
+}
