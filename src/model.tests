@@ -99,13 +99,30 @@ fn booked_farm(seed: Int) -> SmallFarm {
   farm
 }
 
-pub type Kind = with_gates | with_walks | with_bookings
+// One of those with a booking on its last day, when the field is often dry, closed or nearly bare.
+fn troubled_farm(seed: Int) -> SmallFarm {
+  var rng = random.new(2_000_000 + seed), farm = booked_farm(seed)
+  farm.days = min(farm.days, rng.between(3, 7))
+  last = farm.days - 1
+  at = farm.booked(last) else rng.below(farm.fields.size)
+  farm.bookings.push(Booking { field: at, first: last, last })
+  farm.fields[at].water[last] = rng.chance(0.5)
+  farm.fields[at].cover = farm.fields[at].residual + rng.below(10)
+  if rng.chance(0.4) {
+    farm.closures.push(Closure { place: at, days: (last, last) })
+  }
+
+  farm
+}
+
+pub type Kind = with_gates | with_walks | with_bookings | with_a_troubled_booking
 
 pub fn draw_farm(seed: Int, kind: Kind) -> SmallFarm {
   match kind {
     :with_gates => small_farm(seed)
     :with_walks => walking_farm(seed)
     :with_bookings => booked_farm(seed)
+    :with_a_troubled_booking => troubled_farm(seed)
   }
 }
 
@@ -165,7 +182,7 @@ fn SmallFarm.is_closed(self, place: Size, day: Int) -> Bool {
   })
 }
 
-fn SmallFarm.booked(self, day: Int) -> Size? {
+pub fn SmallFarm.booked(self, day: Int) -> Size? {
   @bookings.first_where(booking => booking.first <= day <= booking.last)?.field
 }
 
@@ -191,6 +208,12 @@ pub fn SmallFarm.best_way(self, from: Size, to: Size, day: Int) -> List<Size>? {
     positions = way.map(place => @file_order.find(place) else panic("every place is written"))
     (way.count(place => place < @fields.size), way.size, positions)
   })
+}
+
+// Whether the herd could be in this field on the day after the route, if it alone were opened.
+fn SmallFarm.has_way(self, route: [Size], to: Size) -> Bool {
+  opened = SmallFarm { ..self, closures: @closures.filter(closure => closure.place != to) }
+  opened.best_way(route.last() else @start, to, route.size) is not none
 }
 
 pub fn SmallFarm.allows(self, route: [Size], to: Size) -> Bool {
@@ -244,16 +267,11 @@ pub fn SmallFarm.shortage(self, route: [Size]) -> Text {
   ran_out = "ran out on {date_of(route.size)}."
   if @booked(route.size) is some(at) {
     from = route.last() else @start
-    is_closed = @is_closed(at, route.size)
     faults = [
       (not @has_grass(route, at), "Grass", "it can't feed the herd and keep its residual"),
       (not @fields[at].water[route.size], "Water", "it's dry"),
-      (is_closed, "Access", "it's closed"),
-      (
-        not is_closed and @best_way(from, at, route.size) is none,
-        "Access",
-        "no {way} leads there from P{from}",
-      ),
+      (@is_closed(at, route.size), "Access", "it's closed"),
+      (not @has_way(route, at), "Access", "no {way} leads there from P{from}"),
     ].filter(fault => fault.0)
     "{faults[0].1} {ran_out}\nP{at} is booked that day, but {faults.map(fault => fault.2).join(", and ")}."
   } else if not cut_off.is_empty() {
