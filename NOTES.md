@@ -24,6 +24,7 @@
 11. A file that was accepted before there were bookings gets exactly the same answer, about as fast,
     unless rule 12 refuses it.
 12. A `closed` or `booked` line straight after a gate never gets a plan.
+13. A report on a booking gives everything that the paddock lacks, and nothing else.
 
 ## Other rules that a user would notice
 - Each morning the herd stays, or walks to one paddock through at most `walk` gates. It may pass
@@ -43,7 +44,9 @@
   those that can are dry, and access if some have both but each is closed or has no open way within
   the limit. Lanes never count.
 - If that day is booked, what ran out is judged in the same way, but over the booked paddock alone.
-  The report then names that paddock, and gives everything that it lacks.
+  The report then names that paddock. The way there is judged as if that paddock alone were open, and
+  a herd that's already there needs none.
+- A file isn't refused for a booking that can't be kept, even if the paddock is closed that day too.
 - A booking closes nothing, so the herd may pass through other paddocks on its way to the booked one.
 - The complaint about a day that's booked twice names every paddock that's booked for it, and has no
   line number. Bookings that clash only outside the period are accepted.

@@ -643,7 +643,16 @@ test "a booking that can't be kept ends the plan, though there's grass elsewhere
     ("cover 1600\nclosed\ngate Home, Yard", "Access", "it's closed"),
     ("cover 1600", "Access", "no gate leads there from Home"),
     ("cover 1600\nwalk 2", "Access", "no open way of at most 2 gates leads there from Home"),
-    ("cover 0\nwater no\nclosed", "Grass", "{no_feed}, and it's dry, and it's closed"),
+    (
+      "cover 0\nwater no\nclosed\ngate Home, Yard",
+      "Grass",
+      "{no_feed}, and it's dry, and it's closed",
+    ),
+    (
+      "cover 0\nwater no\nclosed",
+      "Grass",
+      "{no_feed}, and it's dry, and it's closed, and no open way of at most 1 gate leads there from Home",
+    ),
   )
   farm = farm_until(3, "paddock Home\ncover 2000\npaddock Yard\nbooked 2027-03-02\n{yard}")
   with_tool(() => {

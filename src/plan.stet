@@ -142,12 +142,19 @@ pub fn Plan.herd(self) -> Size {
 }
 
 // What a paddock offers the herd on the first day that isn't planned.
-pub data Prospect { has_grass: Bool, has_water: Bool, has_access: Bool, keeps_bookings: Bool }
+pub data Prospect {
+  has_grass: Bool,
+  has_water: Bool,
+  is_open: Bool,
+  has_way: Bool,  // whether the herd is there, or could walk there if it were open
+  keeps_bookings: Bool,
+}
 
 pub fn Prospect.is_safe(self) -> Bool {
-  claim (not result) == (not @has_grass or not @has_water or not @has_access or not @keeps_bookings)
+  claim (not result)
+    == (not @has_grass or not @has_water or not @is_open or not @has_way or not @keeps_bookings)
 
-  @has_grass and @has_water and @has_access and @keeps_bookings
+  @has_grass and @has_water and @is_open and @has_way and @keeps_bookings
 }
 
 pub fn Plan.prospect(self, at: Size) -> Prospect {
@@ -158,8 +165,8 @@ pub fn Plan.prospect(self, at: Size) -> Prospect {
         - @farm.appetite.units * 10_000
       >= @farm.paddocks[at].residual.units * @farm.paddocks[at].area.units)
   claim result.has_water == @farm.paddocks[at].has_water[@stays.size]
-  claim result.has_access
-    == (is_one_move(@farm, @stays.size, @herd(), at) and not is_closed(@farm, @stays.size, at))
+  claim result.is_open == not is_closed(@farm, @stays.size, at)
+  claim result.has_way == is_one_move(@farm, @stays.size, @herd(), at)
   claim result.keeps_bookings == keeps_bookings(@farm, @stays.size, at)
 
   paddock = @farm.paddocks[at]
@@ -169,7 +176,8 @@ pub fn Plan.prospect(self, at: Size) -> Prospect {
   Prospect {
     has_grass: grown - one_feed(@farm) >= weigh(paddock.residual, paddock),
     has_water: paddock.has_water[day],
-    has_access: @walks.reaches(at) and not @farm.closed_on(day).has(at),
+    is_open: not @farm.closed_on(day).has(at),
+    has_way: @walks.reaches(at),
     keeps_bookings: @farm.booked_on(day).all(booked => booked == at),
   }
 }

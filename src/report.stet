@@ -85,9 +85,8 @@ fn unkept_booking(plan: Plan, booked: Size) -> Text {
   var faults = List<Text>()
   if not prospect.has_grass { faults.push("it can't feed the herd and keep its residual") }
   if not prospect.has_water { faults.push("it's dry") }
-  if farm.closed_on(plan.stays.size).has(booked) {
-    faults.push("it's closed")
-  } else if not prospect.has_access {
+  if not prospect.is_open { faults.push("it's closed") }
+  if not prospect.has_way {
     faults.push("no {allowed_way(farm)} leads there from {farm.name(plan.herd())}")
   }
 
