@@ -183,3 +183,16 @@ test "grass isn't kept for a booking that no plan lasts until" {
   outcome = find_plan(farm, 5_000_000)
   expect outcome.plan.stays.size == 20 and outcome.ending == :short(:grass, true)
 }
+
+test "no plan is longer if a paddock has one feed for two bookings" {
+  var lines: List<Text> = [
+    "walk 2; lane Race",
+    "paddock Yard; cover 1; booked 2027-03-10; booked 2027-03-30; gate Yard, Race",
+  ]
+  for name in ["A", "B", "C", "D", "E"] {
+    lines.push("paddock {name}; cover 15; growth 0.1; gate {name}, Race")
+  }
+
+  outcome = find_plan(farm_of(31, lines.map(line => line[..])), each(0, plenty))
+  expect outcome.plan.stays.size == 29 and outcome.ending == :short(:grass, true)
+}
