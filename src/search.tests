@@ -196,3 +196,32 @@ test "no plan is longer if a paddock has one feed for two bookings" {
   outcome = find_plan(farm_of(31, lines.map(line => line[..])), each(0, plenty))
   expect outcome.plan.stays.size == 29 and outcome.ending == :short(:grass, true)
 }
+
+test "one sweep is sure of any plan that stops at a booking which its paddock could never feed" {
+  var rng = random.new(each(0..300)), lines: List<Text> = ["walk 2; lane Race"]
+  booked = List.filled_by(31, _ => rng.below(12))
+  var first_unfed = 31
+  for yard in 0..2 {
+    // These are in tenths of a feed.
+    cover = rng.below(40)
+    growth = rng.below(2)
+    lines.push("paddock Y{yard}; gate Y{yard}, Race; cover {cover / 10}.{cover % 10}")
+    lines.push("growth 0.{growth}")
+    for day in 0..31 {
+      if booked[day] != yard { continue }
+
+      lines.push("booked 2027-03-{(day + 1).zero_pad(2)}")
+      eaten = 10 * booked[..day + 1].count(other => other == yard)
+      if eaten > cover + growth * (day + 1) { first_unfed = min(first_unfed, day) }
+    }
+  }
+
+  // These have too many orders of grazing for a sweep to try them all.
+  for name in ["A", "B", "C", "D", "E"] {
+    lines.push("paddock {name}; cover 15; gate {name}, Race")
+  }
+
+  outcome = find_plan(farm_of(31, lines.map(line => line[..])), 0)
+  expect outcome.plan.stays.size == first_unfed
+  expect outcome.ending == if first_unfed == 31 { :complete } else { :short(:grass, true) }
+}
