@@ -46,6 +46,8 @@
 - If that day is booked, what ran out is judged in the same way, but over the booked paddock alone.
   The report then names that paddock. The way there is judged as if that paddock alone were open, and
   a herd that's already there needs none.
+- At any effort, "No safe plan is longer" is said of a plan that stops at a booking which its paddock
+  couldn't feed even if it were grazed only on its booked days.
 - A file isn't refused for a booking that can't be kept, even if the paddock is closed that day too.
 - A booking closes nothing, so the herd may pass through other paddocks on its way to the booked one.
 - The complaint about a day that's booked twice names every paddock that's booked for it, and has no

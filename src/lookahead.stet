@@ -19,7 +19,7 @@ pub fn aim_for(edit pasture: Pasture, goal: Size) -> Bool {
   proof each_day_has_every_paddock(pasture, goal)
   close_unreachable(edit pasture, goal)
   close_dead_ends(edit pasture, goal)
-  has_enough_feeds(pasture, goal)
+  has_enough_feeds(pasture, goal) and can_feed_bookings(pasture, goal)
 }
 
 fn close_unreachable(edit pasture: Pasture, goal: Size) {
@@ -92,7 +92,7 @@ fn is_any_open(pasture: Pasture, paddocks: [Size], day: Size) -> Bool {
 fn has_enough_feeds(pasture: Pasture, goal: Size) -> Bool {
   proved require pasture.is_valid()
   claim result or pasture.lasts_at_most(goal - 1)
-  claim cost.steps() <= (goal + 2) * (1 + pasture.paddocks)
+  claim cost.steps() <= (goal + 1) * (1 + pasture.paddocks)
 
   var largest = List.filled(pasture.paddocks, 0), open_days = List.filled(pasture.paddocks, 0)
   for day in reverse 0..goal {
@@ -101,7 +101,7 @@ fn has_enough_feeds(pasture: Pasture, goal: Size) -> Bool {
         and open_days[at] == days_open(pasture, at, day, goal)
     }
 
-    invariant cost.steps() <= (goal - day + 2) * (1 + pasture.paddocks)
+    invariant cost.steps() <= (goal - day + 1) * (1 + pasture.paddocks)
 
     var feeds = 0
     for at, allowance in pasture.allowance[day] {
@@ -116,6 +116,29 @@ fn has_enough_feeds(pasture: Pasture, goal: Size) -> Bool {
       prove pasture.lasts_at_most(goal - 1) by { falls_short(pasture, day, goal) }
       return false
     }
+  }
+
+  true
+}
+
+// A paddock has to feed the herd on each of its booked days, after all its earlier ones.
+fn can_feed_bookings(pasture: Pasture, goal: Size) -> Bool {
+  proved require pasture.is_valid()
+  claim result or pasture.lasts_at_most(goal - 1)
+  claim cost.steps() <= goal + pasture.paddocks
+
+  var eaten = List.filled(pasture.paddocks, 0)
+  for day in 0..goal {
+    invariant every route: List<Size> {
+      if pasture.allows(route) and day <= route.size {
+        every at, feeds in eaten { feeds <= feeds_from(route[..day], at) }
+      }
+    }
+
+    booked = pasture.booked.get(day) else continue
+    if eaten[booked] >= pasture.allowance[day][booked] { return false }
+
+    eaten[booked] += 1
   }
 
   true

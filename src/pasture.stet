@@ -28,16 +28,19 @@ pub data Pasture {
   // booked.
   allowance: List<List<Feeds>>,
 
-  // The paddock for each day that's booked, earliest first. It only guides the search.
+  // The paddock for each day that's booked, earliest first.
   booked: Map<Size, Size> = Map(),
 }
 
-// Every list has an item for each day or each paddock.
+// Every list has an item for each day or each paddock, and a booked day allows no other paddock.
 pub spec fn Pasture.is_valid(self) -> Bool {
   @start < @paddocks
     and @reach.size == @allowance.size
     and (every row in @allowance { row.size == @paddocks })
     and every reach in @reach { works_both_ways(reach.near, @paddocks) }
+    and every day, booked in @booked {
+      every at in 0..@paddocks { at == booked or @allowed(day, at) == 0 }
+    }
 }
 
 pub spec fn works_both_ways(near: [List<Size>], paddocks: Size) -> Bool {
