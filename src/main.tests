@@ -973,3 +973,153 @@ test "a closed paddock doesn't hide that no way leads to its booking" with scena
     }
   })
 }
+
+test "a feed is saved for a booking that's dry, and only the water is blamed" with scenarios {
+  farm = """
+    period 2027-03-01 to 2027-03-05
+    appetite 100
+    start Yard
+    gate Yard, Ridge
+    every paddock
+      area 1
+      cover 1800
+      residual 1500
+      growth 0
+      water yes
+    paddock Ridge
+      water no
+      water yes from 2027-03-03
+    paddock Yard
+      water yes
+      water no from 2027-03-04
+      booked 2027-03-04
+    """
+  with_tool(() => {
+    expect run_command("-", input: farm) == CommandResult {
+      exit_code: 1,
+      stdout: """
+        Date        Paddock  Move       Cover before  Cover after  Residual
+        2027-03-01  Yard     stay               1800         1700      1500
+        2027-03-02  Yard     stay               1700         1600      1500
+        2027-03-03  Ridge    from Yard          1800         1700      1500
+
+        Planned only 3 of 5 days. Water ran out on 2027-03-04.
+        Yard is booked that day, but it's dry.
+        No safe plan is longer.
+
+        """,
+    }
+  })
+}
+
+test "the herd is brought near a booking that's dry" with scenarios {
+  farm = """
+    period 2027-03-01 to 2027-03-04
+    appetite 100
+    start Far
+    gate Far, Ridge
+    gate Ridge, Home
+    gate Home, Yard
+    every paddock
+      area 1
+      cover 1900
+      residual 1500
+      growth 0
+      water yes
+    paddock Far
+    paddock Ridge
+    paddock Home
+    paddock Yard
+      water yes
+      water no from 2027-03-03
+      booked 2027-03-03
+    """
+  with_tool(() => {
+    expect run_command("-", input: farm) == CommandResult {
+      exit_code: 1,
+      stdout: """
+        Date        Paddock  Move        Cover before  Cover after  Residual
+        2027-03-01  Ridge    from Far            1900         1800      1500
+        2027-03-02  Home     from Ridge          1900         1800      1500
+
+        Planned only 2 of 4 days. Water ran out on 2027-03-03.
+        Yard is booked that day, but it's dry.
+        No safe plan is longer.
+
+        """,
+    }
+  })
+}
+
+test "the herd is brought near a booking that's bare" with scenarios {
+  farm = """
+    period 2027-03-01 to 2027-03-03
+    appetite 100
+    start Far
+    walk 2
+    gate Far, Race
+    gate Race, Home
+    gate Home, Yard
+    every paddock
+      area 1
+      cover 1900
+      residual 1500
+      growth 0
+      water yes
+    paddock Far
+    lane Race
+    paddock Home
+    paddock Yard
+      cover 1550
+      booked 2027-03-02
+    """
+  with_tool(() => {
+    expect run_command("-", input: farm) == CommandResult {
+      exit_code: 1,
+      stdout: """
+        Date        Paddock  Move               Cover before  Cover after  Residual
+        2027-03-01  Home     from Far via Race          1900         1800      1500
+
+        Planned only 1 of 3 days. Grass ran out on 2027-03-02.
+        Yard is booked that day, but it can't feed the herd and keep its residual.
+        No safe plan is longer.
+
+        """,
+    }
+  })
+}
+
+test "a feed isn't saved for a failing booking at the cost of a day" with scenarios {
+  farm = """
+    period 2027-03-01 to 2027-03-04
+    appetite 100
+    start Yard
+    gate Yard, Ridge
+    every paddock
+      area 1
+      cover 1700
+      residual 1500
+      growth 0
+      water yes
+    paddock Ridge
+      water no
+    paddock Yard
+      closed 2027-03-03 to 2027-03-03
+      booked 2027-03-03
+    """
+  with_tool(() => {
+    expect run_command("-", input: farm) == CommandResult {
+      exit_code: 1,
+      stdout: """
+        Date        Paddock  Move  Cover before  Cover after  Residual
+        2027-03-01  Yard     stay          1700         1600      1500
+        2027-03-02  Yard     stay          1600         1500      1500
+
+        Planned only 2 of 4 days. Grass ran out on 2027-03-03.
+        Yard is booked that day, but it can't feed the herd and keep its residual, and it's closed.
+        No safe plan is longer.
+
+        """,
+    }
+  })
+}
