@@ -234,6 +234,28 @@ pub fn SmallFarm.longest(self, route: [Size]) -> Int {
   most
 }
 
+// Counts the things that a field lacks on the day after the route.
+pub fn SmallFarm.lacks(self, route: [Size], at: Size) -> Int {
+  day = route.size
+  [
+    @has_grass(route, at),
+    @fields[at].water[day],
+    not @is_closed(at, day),
+    @has_way(route, at),
+  ].count(is_met => not is_met)
+}
+
+// Tries every way of going on from the route until this day, and returns the fewest things that the
+// field then lacks, if any of them gets so far.
+pub fn SmallFarm.fewest_lacks(self, route: [Size], day: Size, at: Size) -> Int? {
+  if route.size == day { return @lacks(route, at) }
+
+  @file_order
+    .filter(to => to < @fields.size and @allows(route, to))
+    .filter_map(to => @fewest_lacks(route + [to], day, at))
+    .min()
+}
+
 // Returns the words in the table's row for the last day of the route.
 pub fn SmallFarm.row(self, route: [Size]) -> Text {
   day = route.size - 1

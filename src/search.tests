@@ -225,3 +225,12 @@ test "one sweep is sure of any plan that stops at a booking which its paddock co
   expect outcome.plan.stays.size == first_unfed
   expect outcome.ending == if first_unfed == 31 { :complete } else { :short(:grass, true) }
 }
+
+test "of the longest plans that stop at a booking, none leaves that paddock lacking less" {
+  model = draw_farm(each(0..1500), each(Kind.with_bookings, :with_a_troubled_booking))
+  route = find_plan(farm_file.parse(model.file()), plenty).route()
+  expect route.size == model.longest([])
+  if route.size < model.days and model.booked(route.size) is some(booked) {
+    expect model.lacks(route, booked) == model.fewest_lacks([], route.size, booked)
+  }
+}

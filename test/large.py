@@ -148,7 +148,7 @@ def replay(rows, paddocks, layout):
         herd = at
 
 
-def check(seed, layout, days, booked_days=0):
+def hide_a_plan(seed, layout, days, booked_days):
     print(f"seed {seed}: {layout.paddocks} paddocks, walk {layout.walk}, {days} days", flush=True)
     rng = random.Random(seed)
     route = hidden_route(rng, layout, days)
@@ -156,12 +156,32 @@ def check(seed, layout, days, booked_days=0):
     drought = range(first_dry_day, first_dry_day + 14)
     paddocks = [paddock_for(rng, at, route, drought) for at in range(layout.paddocks)]
     layout.bookings = {day: route[day] for day in rng.sample(range(days), booked_days)}
+    return paddocks
+
+
+# Returns the lines that follow the table, which has to be safe and have `planned` days.
+def run(paddocks, layout, days, planned):
     text = farm_file(paddocks, layout, days)
     ran = subprocess.run([os.environ["PROGRAM"], "-"], input=text, capture_output=True, text=True)
-    assert ran.returncode == 0, ran.stdout[-400:] + ran.stderr
-    rows = ran.stdout.splitlines()[1:-2]
-    assert len(rows) == days
+    assert ran.returncode == (0 if planned == days else 1), ran.stdout[-400:] + ran.stderr
+    table, verdict = ran.stdout.split("\n\n")
+    rows = table.splitlines()[1:]
+    assert len(rows) == planned, verdict
     replay(rows, paddocks, layout)
+    return verdict.splitlines()
+
+
+def check(seed, layout, days, booked_days=0):
+    run(hide_a_plan(seed, layout, days, booked_days), layout, days, planned=days)
+
+
+# The hidden route has the grass and the way for the last booking, so only its water may be blamed.
+def check_dry_booking(seed, layout, days, booked_days):
+    paddocks = hide_a_plan(seed, layout, days, booked_days)
+    day, at = max(layout.bookings.items())
+    paddocks[at].water[day] = False
+    verdict = run(paddocks, layout, days, planned=day)
+    assert verdict[1:] == [f"P{at} is booked that day, but it's dry.", "No safe plan is longer."], verdict
 
 
 for seed in range(5):
@@ -182,3 +202,8 @@ for seed in range(3):
     check(seed, grid(7), days=365, booked_days=50)
     check(seed, along_lanes(random.Random(seed), 100, 1000, days=365), days=365, booked_days=50)
 check(0, grid(15), days=1096, booked_days=150)
+
+for seed in range(3):
+    check_dry_booking(seed, grid(7), days=365, booked_days=12)
+    check_dry_booking(seed, along_lanes(random.Random(seed), 100, 4, days=365), days=365, booked_days=12)
+check_dry_booking(0, grid(15), days=1096, booked_days=12)
