@@ -31,8 +31,12 @@
   through lanes and through dry or bare paddocks, and may leave a paddock that's closed that day.
 - Of the open ways within the limit, the one that's printed passes through the fewest paddocks, then
   the fewest gates, and then the place that's earlier in the file, where they first differ.
-- Among equally long plans, few moves are favored, and then short walks. A walk's length is the
-  number of gates on the way that's printed.
+- Among equally long plans that stop at a booking, the one that's given leaves that paddock lacking
+  the fewest things. Grass, water, being open and a way there count as one each. That never costs a
+  day, and it's exact if the farm can be searched in full.
+- After that, among equally long plans, few moves are favored, and then short walks. So moves decide
+  if a booking can have either its feed or the herd nearby. A walk's length is the number of gates on
+  the way that's printed.
 - `walk` is written in digits alone, so `walk 4.0` is refused. A lane with no `walk` is a gap in the
   whole file, so that complaint has no line number.
 - A day's feed comes from one paddock. So one that can't spare a whole day's feed isn't grazed.

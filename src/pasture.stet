@@ -5,7 +5,7 @@ part proofs/pasture
 import ./farm { Farm }
 import ./plan { one_feed, weigh }
 import ./routes {
-  feeds_from, has_gate, herd_after, is_closed, is_one_move, is_open_way, is_safe_next,
+  feeds_from, has_gate, herd_after, is_booked, is_closed, is_one_move, is_open_way, is_safe_next,
   is_safe_route, keeps_bookings, spare_grass,
 }
 import ./walks { Walks, lists_the_gates, reach_every_move }
@@ -72,6 +72,40 @@ pub spec fn Pasture.narrows(self, wider: Pasture, goal: Int) -> Bool {
   }
 }
 
+// Whether this is `wider` with less allowed on the days before this one.
+pub spec fn Pasture.tightens(self, wider: Pasture, day: Int) -> Bool {
+  @is_valid()
+    and @start == wider.start
+    and @paddocks == wider.paddocks
+    and @reach == wider.reach
+    and every each_day in 0..@allowance.size {
+      every at in 0..@paddocks {
+        @allowed(each_day, at) <= wider.allowed(each_day, at)
+          and (each_day < day or @allowed(each_day, at) == wider.allowed(each_day, at))
+      }
+    }
+}
+
+// Whether `wider` allows every route that this does, and no more days for one that lasts until
+// `day`.
+pub spec fn Pasture.stands_in_for(self, wider: Pasture, day: Int) -> Bool {
+  @is_valid() and @allowance.size == wider.allowance.size and every route: List<Size> {
+    if @allows(route) {
+      wider.allows(route) and if route.size >= day and @stops(route) { wider.stops(route) }
+    }
+  }
+}
+
+// Whether it allows every safe route, and no other.
+pub spec fn Pasture.is_of(self, farm: Farm) -> Bool {
+  @is_valid()
+    and @allowance.size == farm.dates.size
+    and (every route: List<Size> { @allows(route) == is_safe_route(farm, route) })
+    and every route: List<Size> {
+      every to: Size { @allows_next(route, to) == is_safe_next(farm, route, to) }
+    }
+}
+
 // Whether the herd has nowhere to go after this route.
 pub spec fn Pasture.stops(self, route: [Size]) -> Bool {
   every to: Size { not @allows_next(route, to) }
@@ -123,8 +157,16 @@ pub fn Pasture.new(farm: Farm) -> Pasture {
 }
 
 fn booked_days(farm: Farm) -> Map<Size, Size> {
+  claim lists_the_bookings(farm, result)
+
   var booked = Map<Size, Size>()
   for day in 0..farm.dates.size {
+    invariant every done in 0..day {
+      every at: Size {
+        if is_booked(farm, done, at) { booked.has(Size(done)) }
+      }
+    }
+
     for at in farm.booked_on(day) { booked[day] = at }
   }
 
@@ -259,5 +301,21 @@ pub proof fn stops_in_the_wider(narrow: Pasture, wider: Pasture, route: List<Siz
 
   prove every to: Size { not wider.allows_next(route, to) } by {
     if wider.allows_next(route, to) { prove wider.allows(route + [to]) }
+  }
+}
+
+pub proof fn tighter_stands_in(tight: Pasture, wider: Pasture, day: Int) {
+  require wider.is_valid(), tight.tightens(wider, day)
+  claim tight.stands_in_for(wider, day)
+}
+
+pub proof fn narrower_stands_in(narrow: Pasture, wider: Pasture, day: Int) {
+  require narrow.narrows(wider, day)
+  claim narrow.stands_in_for(wider, day)
+
+  prove every route: List<Size> {
+    if narrow.allows(route) and route.size >= day and narrow.stops(route) { wider.stops(route) }
+  } by {
+    stops_in_the_wider(narrow, wider, route, day)
   }
 }

@@ -157,6 +157,11 @@ pub fn Prospect.is_safe(self) -> Bool {
   @has_grass and @has_water and @is_open and @has_way and @keeps_bookings
 }
 
+// Counts the things that the paddock lacks.
+pub fn Prospect.lacks(self) -> Int {
+  Int(not @has_grass) + Int(not @has_water) + Int(not @is_open) + Int(not @has_way)
+}
+
 pub fn Plan.prospect(self, at: Size) -> Prospect {
   require not @is_complete(), at < @farm.paddocks.size
   claim result.has_grass

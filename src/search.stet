@@ -2,8 +2,9 @@
 // path that visits every paddock once, so the search has a limit on its work.
 import ./farm { Farm }
 import ./lookahead
-import ./pasture { Pasture, stops_in_the_wider }
+import ./pasture { Pasture, narrower_stands_in, stops_in_the_wider, tighter_stands_in }
 import ./plan { Plan, follows_a_safe_route }
+import ./readiness { Aim }
 import ./reserves { Reserves }
 import ./routes { is_safe_route }
 import ./shortage { Shortage }
@@ -47,16 +48,13 @@ pub fn find_plan(farm: Farm, max_work: Int) -> Outcome {
   // The plan is as long as any route that the search came across.
   claim every sweep.run(_, _, _, _) returned found { found.route.size <= result.plan.stays.size }
 
-  (route, is_longest) = longest_route(Pasture(farm), max_work)
-  var plan = Plan(farm)
-  for day, at in route {
-    invariant plan.farm == farm and plan.route() == route[..day]
-
-    if not plan.graze(at) { panic("the search proposes only safe days") }
-  }
-
+  var pasture = Pasture(farm)
+  (route, is_settled) = longest_route(pasture, pasture.days(), max_work)
+  plan = get_ready(follow(farm, route), pasture, max_work)
   if plan.is_complete() { return Outcome { plan, ending: :complete } }
 
+  // Getting ready may have led on to a day that plainly can't be filled.
+  is_longest = is_settled or not lookahead.aim_for(edit pasture, plan.stays.size + 1)
   prove every other: Plan {
     if is_longest and other.farm == farm { other.stays.size <= plan.stays.size }
   } by {
@@ -67,16 +65,125 @@ pub fn find_plan(farm: Farm, max_work: Int) -> Outcome {
   Outcome { plan, ending: :short(reason, is_longest) }
 }
 
-// Returns the route, and whether it's certain that none is longer.
-fn longest_route(take pasture: Pasture, max_work: Int) -> (List<Size>, Bool) {
+fn follow(farm: Farm, route: [Size]) -> Plan {
+  proved require is_safe_route(farm, route)
+  claim result.farm == farm and result.route() == route
+  claim every Plan.graze(_, _) returned is_accepted { is_accepted }
+
+  var plan = Plan(farm)
+  for day, at in route {
+    invariant plan.farm == farm and plan.route() == route[..day]
+
+    if not plan.graze(at) { panic("the search proposes only safe days") }
+  }
+
+  plan
+}
+
+// If the plan stops at a booking, looks for one as long that leaves that paddock lacking less. This
+// comes after the search for length, so it never costs a day, and other plans are left as they are.
+fn get_ready(take plan: Plan, pasture: Pasture, max_work: Int) -> Plan {
+  proved require pasture.is_of(plan.farm), pasture.stops(plan.route())
+  claim result.farm == (old plan).farm and result.stays.size >= (old plan).stays.size
+  claim pasture.stops(result.route())
+  claim every Plan.graze(_, _) returned is_accepted { is_accepted }
+  claim every sweep.run(_, _, _, _) returned found { found.route.size <= result.stays.size }
+
+  day = plan.stays.size
+  booked = pasture.booked.get(day) else return plan
+  if day == 0 { return plan }
+
+  for aim in Aim.all {
+    invariant plan.farm == (old plan).farm
+      and plan.stays.size == day
+      and pasture.stops(plan.route())
+
+    now = plan.prospect(booked)
+    hoped = aim.prospect(now)
+
+    // Keeping the booking is what the search has already failed to do.
+    if hoped.is_safe() or hoped == now or hoped.lacks() > now.lacks() { continue }
+
+    // If only moves can be saved, the first sweep will do, since it's the tidiest.
+    work = if hoped.lacks() < now.lacks() { max_work } else { 0 }
+    route = route_for(aim, booked, plan, pasture, work) else continue
+    rival = follow(plan.farm, route)
+
+    // A search that gave up may have missed this way on. The work halves, so that its total is
+    // bounded.
+    if route.size > day { return get_ready(rival, pasture, max_work / 2) }
+    if (rival.prospect(booked).lacks(), walking(rival)) < (now.lacks(), walking(plan)) {
+      plan = rival
+    }
+  }
+
+  plan
+}
+
+// Looks for a route that's at least as long as the plan, and meets the aim for this paddock.
+fn route_for(aim: Aim, booked: Size, plan: Plan, pasture: Pasture, max_work: Int) -> List<Size>? {
+  proved require pasture.is_of(plan.farm)
+  claim if result is some(route) {
+    route.size >= plan.stays.size and pasture.allows(route) and pasture.stops(route)
+  }
+
+  claim every sweep.run(_, _, _, _) returned found {
+    found.route.size <= (result?.size else plan.stays.size)
+  }
+
+  day = plan.stays.size
+  var narrow = copy pasture
+  if not aim.impose(edit narrow, plan.farm, day, booked) { return none }
+  proof tighter_stands_in(narrow, pasture, day)
+
+  // On a hard farm, a fresh search may not get as far as the plan did. So each time that one gives
+  // up, the next keeps more of the plan's early days.
+  var share = 1
+  while share <= day {
+    invariant share >= 1 and narrow.stands_in_for(pasture, day)
+
+    spec untried = narrow
+    readiness.keep_to(edit narrow, plan.stays[..day - day / share])
+    spec kept = narrow
+    proof tighter_stands_in(kept, untried, day)
+    if not lookahead.aim_for(edit narrow, day) { break }
+    proof narrower_stands_in(narrow, kept, day)
+
+    (route, is_settled) = longest_route(copy narrow, day, max_work / share)
+    if route.size >= day { return route }
+    if is_settled { break }
+
+    share *= 4
+  }
+
+  none
+}
+
+// Returns how many moves the herd makes, and how many gates it goes through.
+fn walking(plan: Plan) -> (Int, Int) {
+  var moves = 0, gates = 0, herd = plan.farm.start
+  for stay in plan.stays {
+    if stay.paddock == herd { continue }
+
+    moves += 1
+    gates += stay.via.size + 1
+    herd = stay.paddock
+  }
+
+  (moves, gates)
+}
+
+// Searches until it has a route of at least `goal` days. Returns the longest that it found, and
+// false if it gave up.
+fn longest_route(take pasture: Pasture, goal: Size, max_work: Int) -> (List<Size>, Bool) {
   proved require pasture.is_valid()
   claim (old pasture).allows(result.0) and (old pasture).stops(result.0)
-  claim if result.1 { (old pasture).lasts_at_most(result.0.size) }
+  claim if result.1 and result.0.size < goal { (old pasture).lasts_at_most(result.0.size) }
   claim every sweep.run(_, _, _, _) returned found { found.route.size <= result.0.size }
 
   var best = List<Size>(), width = first_width, work = 0, sweeps = 0
   var tolls = Tolls(pasture)
-  for_all_bookings = Frozen.of(Reserves(pasture, pasture.days()))
+  for_all_bookings = Frozen.of(Reserves(pasture, goal))
   loop {
     // All that has been closed is of no use to a route that would beat the best.
     invariant pasture.narrows(old pasture, best.size + 1) and (old pasture).allows(best)
@@ -96,7 +203,7 @@ fn longest_route(take pasture: Pasture, max_work: Int) -> (List<Size>, Bool) {
     }
 
     if found.route.size > best.size { best = found.route }
-    if found.is_exhaustive or best.size == pasture.days() { return (best, true) }
+    if found.is_exhaustive or best.size >= goal { return (best, true) }
     if not lookahead.aim_for(edit pasture, best.size + 1) { return (best, true) }
 
     work += found.work

@@ -1,4 +1,5 @@
 import random
+import ./farm { Booking, Span }
 import ./farm_file
 import ./model { Kind, draw_farm }
 
@@ -233,4 +234,37 @@ test "of the longest plans that stop at a booking, none leaves that paddock lack
   if route.size < model.days and model.booked(route.size) is some(booked) {
     expect model.lacks(route, booked) == model.fewest_lacks([], route.size, booked)
   }
+}
+
+test "if a booking can have its feed or the herd nearby, but not both, fewer moves decide" {
+  b = "paddock B; cover 1; water yes; water no from 2027-03-02; gate A, B"
+  at_home = farm_of(4, [
+    "paddock A; cover 1; booked 2027-03-04",
+    b,
+    "paddock C; cover 2; gate B, C",
+    "paddock D; cover 2; water no; water yes from 2027-03-02; gate A, D",
+  ])
+  expect find_plan(at_home, plenty).names() == "ADD"
+  expect find_plan(at_home, plenty).ending == :short(:grass, true)
+
+  away = farm_of(4, ["paddock A; cover 3", b, "paddock C; cover 2; booked 2027-03-04; gate B, C"])
+  expect find_plan(away, plenty).names() == "AAA"
+  expect find_plan(away, plenty).ending == :short(:access, true)
+}
+
+test "getting ready for a booking never costs a day, and keeps it if a hasty search missed the way" {
+  var longer = 0
+  for seed in 0..500 {
+    var farm = maze(seed), rng = random.new(-seed)
+    date = farm.dates[rng.between(10, 24)]
+    farm.bookings = [
+      Booking { paddock: rng.between(1, 16), span: Span { first: date, last: date } },
+    ]
+    (first_found, _) = longest_route(Pasture(farm), farm.dates.size, 0)
+    days = find_plan(farm, 0).plan.stays.size
+    expect days >= first_found.size
+    if days > first_found.size { longer += 1 }
+  }
+
+  expect longer > 0
 }

@@ -71,3 +71,11 @@ spec fn spare_feeds(farm: Farm, day: Int, at: Int) -> Int {
   if not farm.paddocks[at].has_water[day] or spare <= 0 { return 0 }
   min(spare / (farm.appetite.units * 10_000), farm.dates.size)
 }
+
+spec fn lists_the_bookings(farm: Farm, booked: Map<Size, Size>) -> Bool {
+  (every day, at in booked { is_booked(farm, day, at) }) and every day: Size {
+    every at: Size {
+      if is_booked(farm, day, at) { booked.has(day) }
+    }
+  }
+}
