@@ -100,10 +100,17 @@ pub spec fn Pasture.stands_in_for(self, wider: Pasture, day: Int) -> Bool {
 pub spec fn Pasture.is_of(self, farm: Farm) -> Bool {
   @is_valid()
     and @allowance.size == farm.dates.size
+    and @has_the_moves_of(farm)
     and (every route: List<Size> { @allows(route) == is_safe_route(farm, route) })
     and every route: List<Size> {
       every to: Size { @allows_next(route, to) == is_safe_next(farm, route, to) }
     }
+}
+
+pub spec fn Pasture.has_the_moves_of(self, farm: Farm) -> Bool {
+  @start == farm.start
+    and @paddocks == farm.paddocks.size
+    and every day, reach in @reach { lists_the_moves(farm, day, reach.near) }
 }
 
 // Whether the herd has nowhere to go after this route.
@@ -129,6 +136,7 @@ pub spec fn Pasture.allowed(self, day: Int, at: Int) -> Int {
 
 pub fn Pasture.new(farm: Farm) -> Pasture {
   claim result.is_valid() and result.allowance.size == farm.dates.size
+  claim result.has_the_moves_of(farm) and lists_the_bookings(farm, result.booked)
 
   // It allows every safe route, and no other.
   claim every route: List<Size> {

@@ -2,7 +2,7 @@
 import ./farm { Farm, Figure, Paddock }
 import ./routes {
   is_best_way, is_booked, is_closed, is_one_move, is_open_way, is_safe_next, is_safe_route,
-  keeps_bookings,
+  keeps_bookings, leaves_a_feed, leaves_a_way,
 }
 import ./walks { Walks, lists_the_gates, reach_every_move, take_the_best_way }
 
@@ -111,6 +111,13 @@ pub proof fn follows_a_safe_route(plan: Plan) { claim is_safe_route(plan.farm, p
 pub proof fn offers_every_safe_day(plan: Plan, at: Size) {
   require plan.stays.size < plan.farm.dates.size, at < plan.farm.paddocks.size
   claim plan.prospect(at).is_safe() == is_safe_next(plan.farm, plan.route(), at)
+}
+
+// A paddock's grass, and the way there, depend only on the route.
+pub proof fn offers_what_its_route_leaves(plan: Plan, at: Size) {
+  require plan.stays.size < plan.farm.dates.size, at < plan.farm.paddocks.size
+  claim plan.prospect(at).has_grass == leaves_a_feed(plan.farm, plan.route(), at)
+  claim plan.prospect(at).has_way == leaves_a_way(plan.farm, plan.route(), at)
 }
 
 // Returns the weight of grass that this cover comes to, over the whole paddock.

@@ -78,6 +78,24 @@ pub spec fn keeps_bookings(farm: Farm, day: Int, at: Int) -> Bool {
   every other: Size { other == at or not is_booked(farm, day, other) }
 }
 
+// Whether this paddock could spare a feed on the day after the route.
+pub spec fn leaves_a_feed(farm: Farm, route: [Size], at: Size) -> Bool {
+  route.size < farm.dates.size
+    and at < farm.paddocks.size
+    and (feeds_from(route, at) + 1) * farm.appetite.units * 10_000
+      <= spare_grass(farm, at, route.size + 1)
+}
+
+pub spec fn leaves_a_way(farm: Farm, route: [Size], to: Size) -> Bool {
+  is_one_move(farm, route.size, herd_after(farm.start, route), to)
+}
+
+// How many of those two the route fails to leave. What else the paddock lacks isn't up to the
+// route.
+pub spec fn shortfalls(farm: Farm, route: [Size], at: Size) -> Int {
+  Int(not leaves_a_feed(farm, route, at)) + Int(not leaves_a_way(farm, route, at))
+}
+
 pub spec fn herd_after(start: Size, route: [Size]) -> Size {
   if route.size == 0 { start } else { route[route.size - 1] }
 }

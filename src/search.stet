@@ -3,10 +3,10 @@
 import ./farm { Farm }
 import ./lookahead
 import ./pasture { Pasture, narrower_stands_in, stops_in_the_wider, tighter_stands_in }
-import ./plan { Plan, follows_a_safe_route }
+import ./plan { Plan, follows_a_safe_route, offers_what_its_route_leaves }
 import ./readiness { Aim }
 import ./reserves { Reserves }
-import ./routes { is_safe_route }
+import ./routes { is_booked, is_safe_route, keeps_bookings, shortfalls }
 import ./shortage { Shortage }
 import ./sweep
 import ./tolls { Tolls }
@@ -41,6 +41,21 @@ pub fn find_plan(farm: Farm, max_work: Int) -> Outcome {
     }
   }
 
+  // If the plan stops at a booking, and the search never gave up, then no plan of that length
+  // leaves the paddock lacking less.
+  claim if never_gave_up(max_work) {
+    day = result.plan.stays.size
+    every at in 0..farm.paddocks.size {
+      if is_booked(farm, day, at) and keeps_bookings(farm, day, at) {
+        every other: List<Size> {
+          if other.size == day and is_safe_route(farm, other) {
+            shortfalls(farm, result.plan.route(), at) <= shortfalls(farm, other, at)
+          }
+        }
+      }
+    }
+  }
+
   // Neither of the panics below is ever reached.
   claim every Plan.graze(_, _) returned is_accepted { is_accepted }
   claim every shortage.find(_) returned reason { reason is not none }
@@ -63,6 +78,11 @@ pub fn find_plan(farm: Farm, max_work: Int) -> Outcome {
 
   reason = shortage.find(plan) else panic("a sweep goes on for as long as it can")
   Outcome { plan, ending: :short(reason, is_longest) }
+}
+
+// Whether each search that was allowed this much work was settled within it.
+spec fn never_gave_up(max_work: Int) -> Bool {
+  every longest_route(_, _, work) returned found { work != max_work or found.1 }
 }
 
 fn follow(farm: Farm, route: [Size]) -> Plan {
@@ -88,18 +108,51 @@ fn get_ready(take plan: Plan, pasture: Pasture, max_work: Int) -> Plan {
   claim pasture.stops(result.route())
   claim every Plan.graze(_, _) returned is_accepted { is_accepted }
   claim every sweep.run(_, _, _, _) returned found { found.route.size <= result.stays.size }
+  claim if never_gave_up(max_work)
+      and pasture.lasts_at_most((old plan).stays.size)
+      and pasture.booked.get(result.stays.size) is some(at) {
+    every other: List<Size> {
+      if other.size == result.stays.size and pasture.allows(other) {
+        shortfalls(result.farm, result.route(), at) <= shortfalls(result.farm, other, at)
+      }
+    }
+  }
 
   day = plan.stays.size
   booked = pasture.booked.get(day) else return plan
   if day == 0 { return plan }
 
-  for aim in Aim.all {
+  for tried, aim in Aim.all {
     invariant plan.farm == (old plan).farm
       and plan.stays.size == day
       and pasture.stops(plan.route())
 
+    // No route that meets an earlier aim does better.
+    invariant if never_gave_up(max_work) and pasture.lasts_at_most(day) {
+      every other: List<Size> {
+        if other.size == day
+            and pasture.allows(other)
+            and (any earlier in Aim.all[..tried] { earlier.is_met(plan.farm, other, booked) }) {
+          shortfalls(plan.farm, plan.route(), booked) <= shortfalls(plan.farm, other, booked)
+        }
+      }
+    }
+
     now = plan.prospect(booked)
+    proof offers_what_its_route_leaves(plan, booked)
     hoped = aim.prospect(now)
+
+    prove every other: List<Size> {
+      if hoped.is_safe()
+          and other.size == day
+          and pasture.allows(other)
+          and aim.is_met(plan.farm, other, booked) {
+        not pasture.lasts_at_most(day)
+      }
+    } by {
+      prove pasture.allows_next(other, booked)
+      prove pasture.allows(other + [booked])
+    }
 
     // Keeping the booking is what the search has already failed to do.
     if hoped.is_safe() or hoped == now or hoped.lacks() > now.lacks() { continue }
@@ -112,6 +165,8 @@ fn get_ready(take plan: Plan, pasture: Pasture, max_work: Int) -> Plan {
     // A search that gave up may have missed this way on. The work halves, so that its total is
     // bounded.
     if route.size > day { return get_ready(rival, pasture, max_work / 2) }
+
+    proof offers_what_its_route_leaves(rival, booked)
     if (rival.prospect(booked).lacks(), walking(rival)) < (now.lacks(), walking(plan)) {
       plan = rival
     }
@@ -127,6 +182,18 @@ fn route_for(aim: Aim, booked: Size, plan: Plan, pasture: Pasture, max_work: Int
     route.size >= plan.stays.size and pasture.allows(route) and pasture.stops(route)
   }
 
+  claim if result is some(route) and route.size == plan.stays.size {
+    aim.is_met(plan.farm, route, booked)
+  }
+
+  claim if result is none and never_gave_up(max_work) {
+    every route: List<Size> {
+      if route.size == plan.stays.size and pasture.allows(route) {
+        not aim.is_met(plan.farm, route, booked)
+      }
+    }
+  }
+
   claim every sweep.run(_, _, _, _) returned found {
     found.route.size <= (result?.size else plan.stays.size)
   }
@@ -135,12 +202,14 @@ fn route_for(aim: Aim, booked: Size, plan: Plan, pasture: Pasture, max_work: Int
   var narrow = copy pasture
   if not aim.impose(edit narrow, plan.farm, day, booked) { return none }
   proof tighter_stands_in(narrow, pasture, day)
+  spec imposed = narrow
 
   // On a hard farm, a fresh search may not get as far as the plan did. So each time that one gives
   // up, the next keeps more of the plan's early days.
   var share = 1
   while share <= day {
-    invariant share >= 1 and narrow.stands_in_for(pasture, day)
+    invariant share >= 1 and narrow.stands_in_for(imposed, day)
+    invariant if never_gave_up(max_work) { share == 1 and narrow == imposed }
 
     spec untried = narrow
     readiness.keep_to(edit narrow, plan.stays[..day - day / share])
