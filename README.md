@@ -42,6 +42,19 @@ search. With thousands of paddocks or thousands of years, that alone can take ha
 Long walks cost more: if the herd can walk between any two paddocks, a year takes a few seconds for
 100 of them, and about a minute for 1000.
 
+Many closures cost time, and with long walks they cost memory too, since all the moves are listed
+afresh on each day when something closes or opens. These farms had ample grass, and the default effort:
+
+| Farm | Closures | Time | Memory |
+|-|-|-:|-:|
+| A year on one lane with 12 booked days, 1000 paddocks | None | 26 s | 80 MB |
+| The same | Each paddock once, for 11 days | 40 s | 3.7 GB |
+| The same, but 300 paddocks | Each paddock once, for 11 days | 3 s | 450 MB |
+| The same, but 100 paddocks | Each paddock once, for 11 days | under 1 s | 25 MB |
+| Three years on a grid with one gate a day, 300 paddocks | None | under 1 s | 35 MB |
+| The same | Each paddock, two days a fortnight | 23 s | 75 MB |
+| The same, but 100 paddocks | Each paddock, two days a fortnight | 2 s | 25 MB |
+
 The exit code is 0 for a whole plan, 1 for a short one, 2 for bad input and 3 if output was lost.
 If a pipe's reader leaves early, it's 141.
 
