@@ -3,6 +3,8 @@
 ## Open questions about the spec
 - Should a `closed` or `booked` line straight after `start Home` be refused too? It could be meant for
   Home, but it belongs to the latest heading. Only gates were asked for, so it's accepted.
+- Should a report warn when the search gave up on leaving a booked paddock lacking less? The ticket
+  says that the warning about length is enough, so only README.md gives that limit.
 
 ## Rules that must always hold
 1. No paddock is ever grazed below its residual.

@@ -157,6 +157,19 @@ The herd never goes anywhere else on a booked day. So if a booking can't be kept
     Planned only 4 of 12 days. Water ran out on 2027-03-05.
     Yard is booked that day, but it's dry.
 
+The report gives everything that the paddock lacks: grass, water, being open or a way there. Among
+equally long plans, you get one where it lacks the fewest, even if that takes more moves. So a feed is
+still saved and the herd brought near, unless that would cost a day. If the paddock couldn't feed its
+booked days even with no other grazing, a plan that stops there says that no safe plan is longer.
+
+The fewest is exact if the farm can be searched in full. It was on every farm tried of up to 7 paddocks
+and 16 days, but 7 paddocks and 50 days can be too many if there's no grass to spare. Beyond that, the
+planner still saves the feed and brings the herd near if it finds a way within its limit. It did on all
+59 farms tried of 225 paddocks and three years where it got as far as a dry booking. If it gives up,
+the report is true of the plan that's printed, but may name more than you need to mend, and doesn't
+warn of that. A higher `--effort` looks harder. A run that stops at a booking often takes twice as long
+for this, and can take about five times.
+
 Bookings make the search harder. With 225 paddocks, three years, little grass to spare and a booking
 each week, it missed a whole plan on half of the farms tried, at the default effort.
 
@@ -175,18 +188,23 @@ program never crashes or runs out of memory.
   further tie by the file's order is only tested.
 - Each paddock's grass is what it began with, plus what has grown, less what the herd has eaten.
 - A paddock is ruled out for a day only if going there would break one of these rules.
+- Whether a paddock has grass, has water, is open and has a way there are each judged rightly, and
+  apart from the others. That a booking's report names just those that it lacks is only tested.
 
 **Proved,** of the search (src/search.stet):
 - A plan gets exit code 0 only if it fills the period.
 - A short plan stops only when the herd can't safely go on, and what ran out is true of that plan, as
-  NOTES.md defines it. That may not be what you need to mend. If a booked paddock will be dry, the
-  plan may eat it bare first, and then say that grass ran out.
+  NOTES.md defines it.
+- If a plan stops at a booking, and no part of the search gave up at its limit, then no safe plan of
+  that length leaves the paddock lacking fewer things. "No safe plan is longer" doesn't tell you that
+  no part gave up.
 - If the report ends with "No safe plan is longer", then none is. That's among all the plans that
   keep the rules above, so it counts every walk that's allowed, and only plans that keep the bookings.
 - You get the longest plan that any pass of the search found. It isn't proved that the search finds a
   long one, or that it's ever sure that none is longer.
 - The search proposes only safe days. Each is still checked against the rules on every run.
-- The work that the search is allowed is in proportion to `--effort`. That it uses it is only tested.
+- The limit that the search is given is in proportion to `--effort`. That it uses it is only tested.
+  Getting ready for a booking that stops the plan may use that much again, several times.
 - The work of looking ahead for dead ends doesn't grow with the days that lie beyond the plan. That
   doesn't cover setting grass aside for bookings.
 
@@ -209,7 +227,7 @@ program never crashes or runs out of memory.
   about them. A slip there would give a safe plan for the wrong farm. For 20,000 drawn files, the
   water on each day, or the paddock and date that are complained of, is compared with a model.
 - Writing the plan out: the table and its covers, lines such as "Planned the whole period" and "Water
-  ran out", the reasons and names that follow them, and the other exit codes. For 300 small farms,
+  ran out", the reasons and names that follow them, and the other exit codes. For 400 small farms,
   what's printed is compared with a model. On 500 grids of paddocks and lanes, so is each way that's
   chosen.
 - How long a plan the search finds, how few moves it has and how short its walks are. For length,
@@ -217,7 +235,10 @@ program never crashes or runs out of memory.
   paddocks and three years, and of 100 along lanes that flood, are built around a hidden whole plan.
   What's printed for them is replayed gate by gate, with exact fractions.
 - That grass is saved for a booking, and the herd brought near in time. Some of the small farms have
-  bookings, and some of the large ones have 50 or 150 days of their hidden plan booked.
+  bookings, and some of the large ones have 50 or 150 days of their hidden plan booked. Seven large
+  ones have a booking made dry, and only the water may be blamed.
+- That "No safe plan is longer" is always said of a plan that stops at a booking which its paddock
+  could never feed.
 - That a file with no `walk`, `lane`, `closed` or `booked` line gets the plan that it got before those
   existed.
 - That a period which ends in 9999 doesn't slow down the search as a whole.
