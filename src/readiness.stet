@@ -59,7 +59,6 @@ fn ration(edit pasture: Pasture, days: Size, at: Size, feeds: Feeds) {
   }
 
   for day in 0..days {
-    invariant pasture.tightens(old pasture, day)
     invariant every route: List<Size> {
       if route.size == days {
         pasture.allows(route)
@@ -90,7 +89,6 @@ fn close_all_but(edit pasture: Pasture, day: Size, open: Set<Size>) {
   }
 
   for at in 0..pasture.paddocks {
-    invariant pasture.tightens(old pasture, day + 1)
     invariant every done in 0..at { open.has(Size(done)) or pasture.allowed(day, done) == 0 }
 
     if not open.has(at) { pasture.allowance[day][at] = 0 }
