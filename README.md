@@ -129,8 +129,9 @@ In a file with any of these lines, a lack of access reads like this:
 
 A gate can't be closed or booked. A `closed` or `booked` line straight after a `gate` line is refused,
 whatever blank lines, comments or indentation come between. Otherwise, gates may stand among a
-paddock's lines. To shut one way and leave both paddocks open, put a lane in place of
-`gate Home, Ridge`, and close that:
+paddock's lines. A `closed` or `booked` line straight after `start` belongs to the latest heading.
+To shut one way and leave both paddocks open, put a lane in place of `gate Home, Ridge`, and close
+that:
 
     walk 2
     gate Home, Crossing
