@@ -229,3 +229,19 @@ pub fn Plan.graze(edit self, at: Size) -> Bool {
 
   true
 }
+
+// Returns the plan for a route that the search found. Each day is checked afresh against the rules.
+pub fn follow(farm: Farm, route: [Size]) -> Plan {
+  proved require is_safe_route(farm, route)
+  claim result.farm == farm and result.route() == route
+  claim every Plan.graze(_, _) returned is_accepted { is_accepted }
+
+  var plan = Plan(farm)
+  for day, at in route {
+    invariant plan.farm == farm and plan.route() == route[..day]
+
+    if not plan.graze(at) { panic("the search proposes only safe days") }
+  }
+
+  plan
+}

@@ -1,21 +1,14 @@
-// Looks for the longest safe plan. The problem is NP-hard, since with no growth it can ask for a
-// path that visits every paddock once, so the search has a limit on its work.
+// Finds the plan to print: the longest that the search can find, made ready for any booking that
+// stops it.
 import ./farm { Farm }
+import ./longest { longest_route, never_gave_up }
 import ./lookahead
-import ./pasture { Pasture, narrower_stands_in, stops_in_the_wider, tighter_stands_in }
-import ./plan { Plan, follows_a_safe_route, offers_what_its_route_leaves }
+import ./pasture { Pasture, narrower_stands_in, tighter_stands_in }
+import ./plan { Plan, follow, follows_a_safe_route, offers_what_its_route_leaves }
 import ./readiness { Aim }
-import ./reserves { Reserves }
 import ./routes { is_booked, is_safe_route, keeps_bookings, shortfalls }
 import ./shortage { Shortage }
 import ./sweep
-import ./tolls { Tolls }
-
-// Many narrow sweeps that learn from each other find more than one wide one. The beam still widens,
-// since only a sweep that keeps every way can settle some farms.
-const first_width = 4
-const sweeps_per_width = 16
-const sweeps_per_short_view = 4
 
 // `is_longest` is false if the search gave up before it could rule out a longer plan.
 pub type Ending = complete | short(shortage: Shortage, is_longest: Bool)
@@ -64,12 +57,12 @@ pub fn find_plan(farm: Farm, max_work: Int) -> Outcome {
   claim every sweep.run(_, _, _, _) returned found { found.route.size <= result.plan.stays.size }
 
   var pasture = Pasture(farm)
-  (route, is_settled) = longest_route(pasture, pasture.days(), max_work)
-  plan = get_ready(follow(farm, route), pasture, max_work)
+  finding = longest_route(pasture, pasture.days(), max_work)
+  plan = get_ready(follow(farm, finding.route), pasture, max_work)
   if plan.is_complete() { return Outcome { plan, ending: :complete } }
 
   // Getting ready may have led on to a day that plainly can't be filled.
-  is_longest = is_settled or not lookahead.aim_for(edit pasture, plan.stays.size + 1)
+  is_longest = not finding.gave_up or not lookahead.aim_for(edit pasture, plan.stays.size + 1)
   prove every other: Plan {
     if is_longest and other.farm == farm { other.stays.size <= plan.stays.size }
   } by {
@@ -78,26 +71,6 @@ pub fn find_plan(farm: Farm, max_work: Int) -> Outcome {
 
   reason = shortage.find(plan) else panic("a sweep goes on for as long as it can")
   Outcome { plan, ending: :short(reason, is_longest) }
-}
-
-// Whether each search that was allowed this much work was settled within it.
-spec fn never_gave_up(max_work: Int) -> Bool {
-  every longest_route(_, _, work) returned found { work != max_work or found.1 }
-}
-
-fn follow(farm: Farm, route: [Size]) -> Plan {
-  proved require is_safe_route(farm, route)
-  claim result.farm == farm and result.route() == route
-  claim every Plan.graze(_, _) returned is_accepted { is_accepted }
-
-  var plan = Plan(farm)
-  for day, at in route {
-    invariant plan.farm == farm and plan.route() == route[..day]
-
-    if not plan.graze(at) { panic("the search proposes only safe days") }
-  }
-
-  plan
 }
 
 // If the plan stops at a booking, looks for one as long that leaves that paddock lacking less. This
@@ -218,9 +191,9 @@ fn route_for(aim: Aim, booked: Size, plan: Plan, pasture: Pasture, max_work: Int
     if not lookahead.aim_for(edit narrow, day) { break }
     proof narrower_stands_in(narrow, kept, day)
 
-    (route, is_settled) = longest_route(copy narrow, day, max_work / share)
-    if route.size >= day { return route }
-    if is_settled { break }
+    finding = longest_route(copy narrow, day, max_work / share)
+    if finding.route.size >= day { return finding.route }
+    if not finding.gave_up { break }
 
     share *= 4
   }
@@ -240,46 +213,4 @@ fn walking(plan: Plan) -> (Int, Int) {
   }
 
   (moves, gates)
-}
-
-// Searches until it has a route of at least `goal` days. Returns the longest that it found, and
-// false if it gave up.
-fn longest_route(take pasture: Pasture, goal: Size, max_work: Int) -> (List<Size>, Bool) {
-  proved require pasture.is_valid()
-  claim (old pasture).allows(result.0) and (old pasture).stops(result.0)
-  claim if result.1 and result.0.size < goal { (old pasture).lasts_at_most(result.0.size) }
-  claim every sweep.run(_, _, _, _) returned found { found.route.size <= result.0.size }
-
-  var best = List<Size>(), width = first_width, work = 0, sweeps = 0
-  var tolls = Tolls(pasture)
-  for_all_bookings = Frozen.of(Reserves(pasture, goal))
-  loop {
-    // All that has been closed is of no use to a route that would beat the best.
-    invariant pasture.narrows(old pasture, best.size + 1) and (old pasture).allows(best)
-    invariant (best.is_empty() and pasture == old pasture) or (old pasture).stops(best)
-
-    // If no plan gets as far as a booking, saving for it can cost days. So now and then a sweep
-    // saves only for those that it has to keep to beat the best.
-    saved = if (sweeps + 1) % sweeps_per_short_view != 0 {
-      for_all_bookings
-    } else {
-      Frozen.of(Reserves(pasture, best.size + 1))
-    }
-
-    found = sweep.run(pasture, saved, edit tolls, width)
-    if found.route.size >= best.size {
-      proof stops_in_the_wider(pasture, old pasture, found.route, best.size + 1)
-    }
-
-    if found.route.size > best.size { best = found.route }
-    if found.is_exhaustive or best.size >= goal { return (best, true) }
-    if not lookahead.aim_for(edit pasture, best.size + 1) { return (best, true) }
-
-    work += found.work
-    if work >= max_work { return (best, false) }
-    if found.setback is some(setback) { tolls.raise(setback.eaten_out, setback.day) }
-    if pasture.has_long_walks { tolls.save_a_refuge(pasture, found.route.size) }
-    sweeps += 1
-    if sweeps % sweeps_per_width == 0 { width *= 2 }
-  }
 }

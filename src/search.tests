@@ -2,6 +2,8 @@ import random
 import ./farm { Booking, Span }
 import ./farm_file
 import ./model { Kind, draw_farm }
+import ./reserves { Reserves }
+import ./tolls { Tolls }
 
 const plenty = 1_000_000_000
 
@@ -260,7 +262,7 @@ test "getting ready for a booking never costs a day, and keeps it if a hasty sea
     farm.bookings = [
       Booking { paddock: rng.between(1, 16), span: Span { first: date, last: date } },
     ]
-    (first_found, _) = longest_route(Pasture(farm), farm.dates.size, 0)
+    first_found = longest_route(Pasture(farm), farm.dates.size, 0).route
     days = find_plan(farm, 0).plan.stays.size
     expect days >= first_found.size
     if days > first_found.size { longer += 1 }
