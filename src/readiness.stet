@@ -1,5 +1,7 @@
 // Gets a plan ready for the booking that it stops at. It can't water or open the paddock, but it
 // can leave a feed there, and end within a walk of it.
+part proofs/readiness
+
 import ./farm { Farm }
 import ./longest { longest_route, never_gave_up }
 import ./lookahead
@@ -7,6 +9,12 @@ import ./pasture { Feeds, Pasture, narrower_stands_in, tighter_stands_in }
 import ./plan { Plan, Prospect, Stay, follow, offers_what_its_route_leaves, one_feed, weigh }
 import ./routes { leaves_a_feed, leaves_a_way, feeds_from, shortfalls }
 import ./sweep
+
+// A retry plans a quarter as many days afresh, with a quarter of the work. Any divisor from 2 up
+// would do, but every retry makes at least one whole sweep, so they should be few. With 4, a plan
+// of three years gets at most five, and their limits add up to less than a third of the first
+// search's.
+const retry_divisor = 4
 
 // Both come first, since a plan that does both leaves nothing to try.
 table Aim      | saves_a_feed: Bool | ends_near: Bool {
@@ -18,6 +26,18 @@ table Aim      | saves_a_feed: Bool | ends_near: Bool {
 // Returns the least that the booked paddock would offer after a route that met this aim.
 fn Aim.prospect(self, now: Prospect) -> Prospect {
   Prospect { ..now, has_grass: @saves_a_feed, has_way: @ends_near }
+}
+
+// Returns how much work this aim is worth, when the booked paddock has this to offer now. It's none
+// if the aim isn't worth a search.
+fn Aim.work_worth(self, now: Prospect, max_work: Int) -> Int? {
+  hoped = @prospect(now)
+
+  // Keeping the booking is what the search has already failed to do.
+  if hoped.is_safe() or hoped == now or hoped.lacks() > now.lacks() { return none }
+
+  // If only moves can be saved, the first sweep will do, since it's the tidiest.
+  if hoped.lacks() < now.lacks() { max_work } else { 0 }
 }
 
 spec fn Aim.is_met(self, farm: Farm, route: [Size], booked: Size) -> Bool {
@@ -33,14 +53,49 @@ pub fn get_ready(take plan: Plan, pasture: Pasture, max_work: Int) -> Plan {
   claim pasture.stops(result.route())
   claim every Plan.graze(_, _) returned is_accepted { is_accepted }
   claim every sweep.run(_, _, _, _) returned found { found.route.size <= result.stays.size }
-  claim if never_gave_up(max_work)
-      and pasture.lasts_at_most((old plan).stays.size)
-      and pasture.booked.get(result.stays.size) is some(at) {
+  claim if never_gave_up(max_work) and pasture.lasts_at_most((old plan).stays.size) {
+    lacks_the_least(result, pasture)
+  }
+
+  var work = max_work
+  loop {
+    invariant plan.farm == (old plan).farm
+      and plan.stays.size >= (old plan).stays.size
+      and pasture.stops(plan.route())
+    invariant if pasture.lasts_at_most((old plan).stays.size) { work == max_work }
+
+    days = plan.stays.size
+    plan = try_each_aim(plan, pasture, work)
+    if plan.stays.size == days { return plan }
+
+    // A search that gave up had missed a longer plan, which may stop at a later booking. The work
+    // halves, so that its total is bounded.
+    work /= 2
+  }
+}
+
+// If the plan stops at a booking, whether no route as long leaves that paddock lacking less.
+pub spec fn lacks_the_least(plan: Plan, pasture: Pasture) -> Bool {
+  if pasture.booked.get(plan.stays.size) is some(at) {
     every other: List<Size> {
-      if other.size == result.stays.size and pasture.allows(other) {
-        shortfalls(result.farm, result.route(), at) <= shortfalls(result.farm, other, at)
+      if other.size == plan.stays.size and pasture.allows(other) {
+        shortfalls(plan.farm, plan.route(), at) <= shortfalls(plan.farm, other, at)
       }
     }
+  }
+}
+
+// Returns the readiest of this plan and its rivals, or else the first rival that lasts longer.
+fn try_each_aim(take plan: Plan, pasture: Pasture, max_work: Int) -> Plan {
+  proved require pasture.is_of(plan.farm), pasture.stops(plan.route())
+  claim result.farm == (old plan).farm and result.stays.size >= (old plan).stays.size
+  claim pasture.stops(result.route())
+  claim result.stays.size == (old plan).stays.size
+    or not pasture.lasts_at_most((old plan).stays.size)
+  claim every Plan.graze(_, _) returned is_accepted { is_accepted }
+  claim every sweep.run(_, _, _, _) returned found { found.route.size <= result.stays.size }
+  claim if never_gave_up(max_work) and pasture.lasts_at_most((old plan).stays.size) {
+    lacks_the_least(result, pasture)
   }
 
   day = plan.stays.size
@@ -63,41 +118,36 @@ pub fn get_ready(take plan: Plan, pasture: Pasture, max_work: Int) -> Plan {
       }
     }
 
-    now = plan.prospect(booked)
     proof offers_what_its_route_leaves(plan, booked)
-    hoped = aim.prospect(now)
-
-    prove every other: List<Size> {
-      if hoped.is_safe()
-          and other.size == day
-          and pasture.allows(other)
-          and aim.is_met(plan.farm, other, booked) {
-        not pasture.lasts_at_most(day)
-      }
-    } by {
-      prove pasture.allows_next(other, booked)
-      prove pasture.allows(other + [booked])
-    }
-
-    // Keeping the booking is what the search has already failed to do.
-    if hoped.is_safe() or hoped == now or hoped.lacks() > now.lacks() { continue }
-
-    // If only moves can be saved, the first sweep will do, since it's the tidiest.
-    work = if hoped.lacks() < now.lacks() { max_work } else { 0 }
+    proof would_keep_the_booking(aim, booked, plan, pasture)
+    work = aim.work_worth(plan.prospect(booked), max_work) else continue
     route = route_for(aim, booked, plan, pasture, work) else continue
     rival = follow(plan.farm, route)
-
-    // A search that gave up may have missed this way on. The work halves, so that its total is
-    // bounded.
-    if route.size > day { return get_ready(rival, pasture, max_work / 2) }
+    if route.size > day { return rival }
 
     proof offers_what_its_route_leaves(rival, booked)
-    if (rival.prospect(booked).lacks(), walking(rival)) < (now.lacks(), walking(plan)) {
-      plan = rival
-    }
+    if Drawbacks(rival, booked) < Drawbacks(plan, booked) { plan = rival }
   }
 
   plan
+}
+
+// What counts against a plan that stops at a booking, weightiest first.
+data Drawbacks { lacks: Int, moves: Int, gates: Int }
+
+Drawbacks is Ordered
+
+fn Drawbacks.new(plan: Plan, booked: Size) -> Drawbacks {
+  var moves = 0, gates = 0, herd = plan.farm.start
+  for stay in plan.stays {
+    if stay.paddock == herd { continue }
+
+    moves += 1
+    gates += stay.via.size + 1
+    herd = stay.paddock
+  }
+
+  Drawbacks { lacks: plan.prospect(booked).lacks(), moves, gates }
 }
 
 // Looks for a route that's at least as long as the plan, and meets the aim for this paddock.
@@ -130,41 +180,31 @@ fn route_for(aim: Aim, booked: Size, plan: Plan, pasture: Pasture, max_work: Int
   spec imposed = narrow
 
   // On a hard farm, a fresh search may not get as far as the plan did. So each time that one gives
-  // up, the next keeps more of the plan's early days.
-  var share = 1
-  while share <= day {
-    invariant share >= 1 and narrow.stands_in_for(imposed, day)
-    invariant if never_gave_up(max_work) { share == 1 and narrow == imposed }
+  // up, the next keeps more of the plan's early days, and has less work for the fewer that are
+  // left.
+  var days_to_replan = day, work = max_work
+  while days_to_replan > 0 {
+    invariant days_to_replan <= day and narrow.stands_in_for(imposed, day)
+    invariant if never_gave_up(max_work) {
+      days_to_replan == day and work == max_work and narrow == imposed
+    }
 
     spec untried = narrow
-    keep_to(edit narrow, plan.stays[..day - day / share])
+    keep_to(edit narrow, plan.stays[..day - days_to_replan])
     spec kept = narrow
     proof tighter_stands_in(kept, untried, day)
     if not lookahead.aim_for(edit narrow, day) { break }
     proof narrower_stands_in(narrow, kept, day)
 
-    finding = longest_route(copy narrow, day, max_work / share)
+    finding = longest_route(copy narrow, day, work)
     if finding.route.size >= day { return finding.route }
     if not finding.gave_up { break }
 
-    share *= 4
+    days_to_replan /= retry_divisor
+    work /= retry_divisor
   }
 
   none
-}
-
-// Returns how many moves the herd makes, and how many gates it goes through.
-fn walking(plan: Plan) -> (Int, Int) {
-  var moves = 0, gates = 0, herd = plan.farm.start
-  for stay in plan.stays {
-    if stay.paddock == herd { continue }
-
-    moves += 1
-    gates += stay.via.size + 1
-    herd = stay.paddock
-  }
-
-  (moves, gates)
 }
 
 // Rules out just the routes that wouldn't meet this aim for the paddock that's booked on this day.
