@@ -42,7 +42,7 @@ pub fn longest_route(take pasture: Pasture, goal: Size, max_work: Int) -> Findin
   var tolls = Tolls(pasture)
   for_all_bookings = Frozen.of(Reserves(pasture, goal))
   loop {
-    // All that has been closed is of no use to a route that would beat the best.
+    // All that has been ruled out is of no use to a route that would beat the best.
     invariant pasture.narrows(old pasture, best.size + 1) and (old pasture).allows(best)
     invariant (best.is_empty() and pasture == old pasture) or (old pasture).stops(best)
 

@@ -3,10 +3,10 @@ part proofs/lookahead
 
 import cost
 import ./pasture { Pasture, Reach }
-import ./routes { feeds_from, herd_after }
+import ./routes { feeds_from, grazes, herd_after }
 
-// Closes each paddock on the days up to `goal` when no route that long could use it. Returns false
-// if it's plain that there is no such route.
+// Rules out each paddock on the days up to `goal` when no route that long could use it. Returns
+// false if it's plain that there is no such route.
 pub fn aim_for(edit pasture: Pasture, goal: Size) -> Bool {
   require 1 <= goal <= pasture.days()
   proved require pasture.is_valid()
@@ -17,12 +17,12 @@ pub fn aim_for(edit pasture: Pasture, goal: Size) -> Bool {
   claim cost.steps() <= 5 * steps_in_days((old pasture).reach[..goal])
 
   proof each_day_has_every_paddock(pasture, goal)
-  close_unreachable(edit pasture, goal)
-  close_dead_ends(edit pasture, goal)
+  rule_out_unreachable(edit pasture, goal)
+  rule_out_dead_ends(edit pasture, goal)
   has_enough_feeds(pasture, goal) and can_feed_bookings(pasture, goal)
 }
 
-fn close_unreachable(edit pasture: Pasture, goal: Size) {
+fn rule_out_unreachable(edit pasture: Pasture, goal: Size) {
   proved require pasture.is_valid(), goal <= pasture.days()
   claim pasture.narrows(old pasture, 0) and pasture.reach == old pasture.reach
   claim cost.steps() <= steps_in_days(pasture.reach[..goal])
@@ -37,18 +37,18 @@ fn close_unreachable(edit pasture: Pasture, goal: Size) {
       is_reached = if day == 0 {
         pasture.reach[0].near[at].has(pasture.start)
       } else {
-        is_any_open(pasture, pasture.reach[day].near[at], day - 1)
+        is_any_allowed(pasture, pasture.reach[day].near[at], day - 1)
       }
 
       if not is_reached {
         proof no_route_arrives(pasture, day, at)
-        close(edit pasture, day, at)
+        pasture.rule_out(day, at)
       }
     }
   }
 }
 
-fn close_dead_ends(edit pasture: Pasture, goal: Size) {
+fn rule_out_dead_ends(edit pasture: Pasture, goal: Size) {
   proved require pasture.is_valid(), 1 <= goal <= pasture.days()
   claim pasture.narrows(old pasture, goal) and pasture.reach == old pasture.reach
   claim cost.steps() <= steps_in_days(pasture.reach[..goal])
@@ -61,44 +61,34 @@ fn close_dead_ends(edit pasture: Pasture, goal: Size) {
         <= steps_in_days(pasture.reach[day + 2..goal])
           + steps_in_a_day(pasture.reach[day + 1].near[..at])
 
-      if not is_any_open(pasture, pasture.reach[day + 1].near[at], day + 1) {
+      if not is_any_allowed(pasture, pasture.reach[day + 1].near[at], day + 1) {
         proof no_route_leaves(pasture, day, at, goal)
-        close(edit pasture, day, at)
+        pasture.rule_out(day, at)
       }
     }
   }
 }
 
-fn close(edit pasture: Pasture, day: Size, at: Size) {
+fn is_any_allowed(pasture: Pasture, paddocks: [Size], day: Size) -> Bool {
   proved require pasture.is_valid()
-  claim pasture.is_valid() and pasture.allowance.size == (old pasture).allowance.size
-  claim every route: List<Size> {
-    pasture.allows(route) == ((old pasture).allows(route) and not grazes(route, day, at))
-  }
-
-  pasture.allowance[day][at] = 0
-}
-
-fn is_any_open(pasture: Pasture, paddocks: [Size], day: Size) -> Bool {
-  proved require pasture.is_valid()
-  claim result or are_shut(pasture, paddocks, day)
+  claim result or are_ruled_out(pasture, paddocks, day)
   claim cost.steps() <= paddocks.size
 
   paddocks.any(at => pasture.allowance[day][at] > 0)
 }
 
 // Every run of days that ends at the goal needs a feed for each of them. A paddock can give no more
-// than its largest allowance in that run, and no more than one on each day that it's open.
+// than its largest allowance in that run, and no more than one on each day that it's allowed.
 fn has_enough_feeds(pasture: Pasture, goal: Size) -> Bool {
   proved require pasture.is_valid()
   claim result or pasture.lasts_at_most(goal - 1)
   claim cost.steps() <= (goal + 1) * (1 + pasture.paddocks)
 
-  var largest = List.filled(pasture.paddocks, 0), open_days = List.filled(pasture.paddocks, 0)
+  var largest = List.filled(pasture.paddocks, 0), allowed_days = List.filled(pasture.paddocks, 0)
   for day in reverse 0..goal {
     invariant every at in 0..pasture.paddocks {
       largest[at] == largest_allowance(pasture, at, day, goal)
-        and open_days[at] == days_open(pasture, at, day, goal)
+        and allowed_days[at] == days_allowed(pasture, at, day, goal)
     }
 
     invariant cost.steps() <= (goal - day + 1) * (1 + pasture.paddocks)
@@ -108,8 +98,8 @@ fn has_enough_feeds(pasture: Pasture, goal: Size) -> Bool {
       invariant feeds == feeds_on_offer(pasture, at, day, goal)
 
       largest[at] = max(largest[at], Int(allowance))
-      if allowance > 0 { open_days[at] += 1 }
-      feeds += min(largest[at], open_days[at])
+      if allowance > 0 { allowed_days[at] += 1 }
+      feeds += min(largest[at], allowed_days[at])
     }
 
     if feeds < goal - day {

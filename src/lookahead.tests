@@ -12,7 +12,7 @@ fn through_one_gate(near: List<List<Size>>) -> Frozen<Reach> {
   Frozen.of(Reach { near, gates })
 }
 
-test "a paddock is closed before the herd could get there, and once it has no way out" {
+test "a paddock is ruled out before the herd could get there, and once it has no way out" {
   var pasture = in_a_row([[9, 9, 0], [9, 9, 9], [9, 0, 9], [0, 0, 9]])
   expect aim_for(edit pasture, 4)
   expect pasture == in_a_row([[9, 9, 0], [0, 9, 9], [0, 0, 9], [0, 0, 9]])
@@ -21,7 +21,7 @@ test "a paddock is closed before the herd could get there, and once it has no wa
   expect aim_for(edit cut_off, 2) and not aim_for(edit cut_off, 3)
 }
 
-test "a paddock is closed once the herd couldn't leave it on the next morning" {
+test "a paddock is ruled out once the herd couldn't leave it on the next morning" {
   var pasture = in_a_row([[9, 9, 9], [9, 9, 9], [0, 9, 0]])
   pasture.reach[2] = through_one_gate([[0, 1], [1, 0], [2]])
   expect aim_for(edit pasture, 3)
@@ -34,14 +34,14 @@ test "a drought that outlasts the grass that has water is seen" {
 }
 
 // Checks every safe route of `goal` days that begins with this one.
-fn expect_left_open(model: SmallFarm, pasture: Pasture, route: [Size], goal: Size) {
+fn expect_still_allowed(model: SmallFarm, pasture: Pasture, route: [Size], goal: Size) {
   if route.size == goal {
     for day, at in route { expect pasture.allowance[day][at] > 0 }
     return
   }
 
   for to in 0..model.fields.size {
-    if model.allows(route, to) { expect_left_open(model, pasture, route + [to], goal) }
+    if model.allows(route, to) { expect_still_allowed(model, pasture, route + [to], goal) }
   }
 }
 
@@ -50,6 +50,6 @@ test "no route that reaches the goal is ever ruled out" {
   var pasture = Pasture(farm_file.parse(model.file()))
   for goal in 1..=min(model.longest([]), 8) {
     expect aim_for(edit pasture, goal)
-    expect_left_open(model, pasture, [], goal)
+    expect_still_allowed(model, pasture, [], goal)
   }
 }

@@ -5,8 +5,8 @@ part proofs/pasture
 import ./farm { Farm }
 import ./plan { one_feed, weigh }
 import ./routes {
-  feeds_from, has_gate, herd_after, is_booked, is_closed, is_one_move, is_open_way, is_safe_next,
-  is_safe_route, keeps_bookings, spare_grass,
+  feeds_from, grazes, has_gate, herd_after, is_booked, is_closed, is_one_move, is_open_way,
+  is_safe_next, is_safe_route, keeps_bookings, spare_grass,
 }
 import ./walks { Walks, lists_the_gates, reach_every_move }
 
@@ -25,7 +25,8 @@ pub data Pasture {
 
   // The herd may graze a paddock on a day if it has so far taken fewer feeds from it than
   // `allowance[day][paddock]`. That's 0 on a day when the paddock is dry or closed, or another is
-  // booked.
+  // booked. To make it 0 is to rule the paddock out, which the search does too where that's no
+  // loss.
   allowance: List<List<Feeds>>,
 
   // The paddock for each day that's booked, earliest first.
@@ -64,8 +65,8 @@ pub spec fn Pasture.allows_next(self, route: [Size], to: Size) -> Bool {
     and feeds_from(route, to) < @allowed(route.size, to)
 }
 
-// Whether this is `wider` with some paddocks closed on some days, at no loss to a route of at least
-// `goal` days.
+// Whether this is `wider` with some paddocks ruled out on some days, at no loss to a route of at
+// least `goal` days.
 pub spec fn Pasture.narrows(self, wider: Pasture, goal: Int) -> Bool {
   @is_valid() and @allowance.size == wider.allowance.size and every route: List<Size> {
     if @allows(route) { wider.allows(route) } else { route.size < goal or not wider.allows(route) }
@@ -135,50 +136,24 @@ pub spec fn Pasture.allowed(self, day: Int, at: Int) -> Int {
 }
 
 pub fn Pasture.new(farm: Farm) -> Pasture {
-  claim result.is_valid() and result.allowance.size == farm.dates.size
-  claim result.has_the_moves_of(farm) and lists_the_bookings(farm, result.booked)
+  claim result.is_of(farm) and lists_the_bookings(farm, result.booked)
 
-  // It allows every safe route, and no other.
-  claim every route: List<Size> {
-    every to: Size {
-      result.allows_next(route, to) == is_safe_next(farm, route, to)
-    }
-  }
-
-  claim every route: List<Size> { result.allows(route) == is_safe_route(farm, route) }
-
-  var allowance = allowances(farm)
-  heed_closures_and_bookings(edit allowance, farm)
+  allowance = allowances(farm)
   reach = daily_reach(farm)
   prove every day, moves in reach { works_both_ways(moves.near, farm.paddocks.size) } by {
     moves_work_both_ways(farm, day, moves.near)
   }
 
-  Pasture {
+  var pasture = Pasture {
     start: farm.start,
     paddocks: farm.paddocks.size,
     has_long_walks: farm.max_gates() > 1,
     reach,
     allowance,
-    booked: booked_days(farm),
-  }
-}
-
-fn booked_days(farm: Farm) -> Map<Size, Size> {
-  claim lists_the_bookings(farm, result)
-
-  var booked = Map<Size, Size>()
-  for day in 0..farm.dates.size {
-    invariant every done in 0..day {
-      every at: Size {
-        if is_booked(farm, done, at) { booked.has(Size(done)) }
-      }
-    }
-
-    for at in farm.booked_on(day) { booked[day] = at }
   }
 
-  booked
+  pasture.heed_closures_and_bookings(farm)
+  pasture
 }
 
 // Days share a Reach until a place is closed or opened.
@@ -263,43 +238,72 @@ fn allowances(farm: Farm) -> List<List<Feeds>> {
   allowance
 }
 
-fn heed_closures_and_bookings(edit allowance: List<List<Feeds>>, farm: Farm) {
-  proved require counts_the_feeds(farm, allowance)
-  claim counts_the_open_feeds(farm, allowance)
+// Rules out the closed paddocks on each day, and all but the booked one.
+fn Pasture.heed_closures_and_bookings(edit self, farm: Farm) {
+  proved require @is_valid(), @paddocks == farm.paddocks.size, @booked.is_empty()
+  proved require counts_the_feeds(farm, @allowance)
+  claim @tightens(old self, @allowance.size)
+  claim counts_the_open_feeds(farm, @allowance) and lists_the_bookings(farm, @booked)
 
-  for day in 0..allowance.size {
-    shut(edit allowance[day], farm.closed_on(day))
-    shut_all_but(edit allowance[day], farm.booked_on(day))
+  for day in 0..@days() {
+    for place in farm.closed_on(day) {
+      if farm.is_paddock(place) { @rule_out(day, place) }
+    }
+
+    for at in farm.booked_on(day) {
+      @rule_out_all_but(day, [at])
+      @booked[day] = at
+    }
   }
 }
 
-fn shut(edit allowance: List<Feeds>, closed: Set<Size>) {
-  claim allowance.size == (old allowance).size
-  claim every at, feeds in allowance {
-    feeds == if closed.has(Size(at)) { 0 } else { (old allowance)[at] }
+// Rules out the routes that graze this paddock on this day.
+pub fn Pasture.rule_out(edit self, day: Size, at: Size) {
+  proved require @is_valid()
+  claim @tightens(old self, day + 1) and @booked == old @booked
+  claim every each_day: Int {
+    every each: Int {
+      @allowed(each_day, each)
+        == if each_day == day and each == at { 0 } else { (old self).allowed(each_day, each) }
+    }
   }
 
-  for place in closed {
-    if place < allowance.size { allowance[place] = 0 }
+  claim every route: List<Size> {
+    @allows(route) == ((old self).allows(route) and not grazes(route, day, at))
   }
+
+  @allowance[day][at] = 0
 }
 
-fn shut_all_but(edit allowance: List<Feeds>, booked: Set<Size>) {
-  claim allowance.size == (old allowance).size
-  claim every at, feeds in allowance {
-    feeds == if booked.all(each => each == at) { (old allowance)[at] } else { 0 }
+// Rules out the routes that graze any paddock but these on this day.
+pub fn Pasture.rule_out_all_but(edit self, day: Size, kept: [Size]) {
+  proved require @is_valid()
+  claim @tightens(old self, day + 1) and @booked == old @booked
+  claim every each_day: Int {
+    every each: Size {
+      @allowed(each_day, each)
+        == if each_day == day and not kept.has(each) {
+          0
+        } else {
+          (old self).allowed(each_day, each)
+        }
+    }
   }
 
-  if booked.is_empty() { return }
+  claim every route: List<Size> {
+    if day < route.size {
+      @allows(route) == ((old self).allows(route) and kept.has(route[day]))
+    }
+  }
 
-  for at in 0..allowance.size {
-    if booked.any(other => other != at) { allowance[at] = 0 }
+  for at in 0..@paddocks {
+    if not kept.has(at) { @rule_out(day, at) }
   }
 }
 
 pub fn Pasture.days(self) -> Size { @allowance.size }
 
-// A route that's one short of the goal isn't stopped by anything that was closed.
+// A route that's one short of the goal isn't stopped by anything that was ruled out.
 pub proof fn stops_in_the_wider(narrow: Pasture, wider: Pasture, route: List<Size>, goal: Int) {
   require narrow.narrows(wider, goal),
     narrow.allows(route),

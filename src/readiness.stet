@@ -227,7 +227,7 @@ fn Aim.impose(self, edit pasture: Pasture, farm: Farm, day: Size, booked: Size) 
   }
 
   if @ends_near {
-    close_all_but(edit pasture, day - 1, Set.of(pasture.reach[day].near[booked]))
+    pasture.rule_out_all_but(day - 1, pasture.reach[day].near[booked])
   }
 
   true
@@ -261,23 +261,7 @@ fn keep_to(edit pasture: Pasture, stays: [Stay]) {
   claim pasture.tightens(old pasture, stays.size)
   claim if stays.is_empty() { pasture == old pasture }
 
-  for day, stay in stays { close_all_but(edit pasture, day, Set.of([stay.paddock])) }
-}
-
-fn close_all_but(edit pasture: Pasture, day: Size, open: Set<Size>) {
-  proved require pasture.is_valid()
-  claim pasture.tightens(old pasture, day + 1)
-  claim every route: List<Size> {
-    if day < route.size {
-      pasture.allows(route) == ((old pasture).allows(route) and open.has(route[day]))
-    }
-  }
-
-  for at in 0..pasture.paddocks {
-    invariant every done in 0..at { open.has(Size(done)) or pasture.allowed(day, done) == 0 }
-
-    if not open.has(at) { pasture.allowance[day][at] = 0 }
-  }
+  for day, stay in stays { pasture.rule_out_all_but(day, [stay.paddock]) }
 }
 
 // Returns how many feeds a paddock could spare on this day, if it had never been grazed. Unlike its

@@ -100,6 +100,10 @@ pub spec fn herd_after(start: Size, route: [Size]) -> Size {
   if route.size == 0 { start } else { route[route.size - 1] }
 }
 
+pub spec fn grazes(route: [Size], day: Int, at: Int) -> Bool {
+  0 <= day < route.size and route[day] == at
+}
+
 pub spec fn feeds_from(route: [Size], at: Int) -> Int { route.count(grazed => grazed == at) }
 
 // The weight of grass above its residual that a paddock would have after this many days of rest.

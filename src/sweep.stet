@@ -73,7 +73,7 @@ pub fn run(pasture: Pasture, reserves: Reserves, edit tolls: Tolls, width: Size)
 
     next = beam.next_ways(pasture, reserves, edit tolls, day)
     if setback is none and not next.any(has_hope) {
-      setback = Setback { day, eaten_out: beam.open_nearby(pasture, day) }
+      setback = Setback { day, eaten_out: beam.allowed_nearby(pasture, day) }
     }
 
     if next.all(ways => ways.is_empty()) { break }
@@ -225,8 +225,8 @@ fn Beam.keep_cheapest(edit self, take arrivals: List<Arrival>, to: Size) -> List
 // Whether any of these ways has left the grass that's set aside for bookings.
 fn has_hope(ways: List<Way>) -> Bool { ways.any(way => way.cost < starving_cost) }
 
-// Returns the paddocks that are open on this day, and in reach of any such way in the beam.
-fn Beam.open_nearby(self, pasture: Pasture, day: Size) -> List<Size> {
+// Returns the paddocks that are allowed on this day, and in reach of any such way in the beam.
+fn Beam.allowed_nearby(self, pasture: Pasture, day: Size) -> List<Size> {
   var found = List<Size>()
   for at, near in pasture.reach[day].near {
     if pasture.allowance[day][at] > 0 and near.any(from => has_hope(@ways[from])) { found.push(at) }

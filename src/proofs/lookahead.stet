@@ -1,11 +1,7 @@
 // Why looking ahead never rules out a route that would reach the goal.
 part of lookahead
 
-spec fn grazes(route: [Size], day: Int, at: Int) -> Bool {
-  0 <= day < route.size and route[day] == at
-}
-
-spec fn are_shut(pasture: Pasture, paddocks: [Size], day: Int) -> Bool {
+spec fn are_ruled_out(pasture: Pasture, paddocks: [Size], day: Int) -> Bool {
   every at in paddocks { pasture.allowed(day, at) == 0 }
 }
 
@@ -14,7 +10,7 @@ proof fn no_route_arrives(pasture: Pasture, day: Size, at: Size) {
   require if day == 0 {
     not pasture.reach[0].near[at].has(pasture.start)
   } else {
-    are_shut(pasture, pasture.reach[day].near[at], day - 1)
+    are_ruled_out(pasture, pasture.reach[day].near[at], day - 1)
   }
 
   claim every route: List<Size> { not (pasture.allows(route) and grazes(route, day, at)) }
@@ -22,7 +18,7 @@ proof fn no_route_arrives(pasture: Pasture, day: Size, at: Size) {
 
 proof fn no_route_leaves(pasture: Pasture, day: Size, at: Size, goal: Size) {
   require pasture.is_valid(), day + 1 < goal <= pasture.reach.size, at < pasture.paddocks
-  require are_shut(pasture, pasture.reach[day + 1].near[at], day + 1)
+  require are_ruled_out(pasture, pasture.reach[day + 1].near[at], day + 1)
   claim every route: List<Size> {
     if pasture.allows(route) and grazes(route, day, at) { route.size < goal }
   }
@@ -37,12 +33,12 @@ spec fn largest_allowance(pasture: Pasture, at: Int, from: Int, goal: Int) -> In
   max(pasture.allowed(from, at), largest_allowance(pasture, at, from + 1, goal))
 }
 
-spec fn days_open(pasture: Pasture, at: Int, from: Int, goal: Int) -> Int {
+spec fn days_allowed(pasture: Pasture, at: Int, from: Int, goal: Int) -> Int {
   decreases goal - from
   claim result >= 0
 
   if from >= goal { return 0 }
-  Int(pasture.allowed(from, at) > 0) + days_open(pasture, at, from + 1, goal)
+  Int(pasture.allowed(from, at) > 0) + days_allowed(pasture, at, from + 1, goal)
 }
 
 // The most that this many paddocks could give between them.
@@ -50,7 +46,7 @@ spec fn feeds_on_offer(pasture: Pasture, paddocks: Int, from: Int, goal: Int) ->
   if paddocks <= 0 { return 0 }
   at = paddocks - 1
   feeds_on_offer(pasture, at, from, goal)
-    + min(largest_allowance(pasture, at, from, goal), days_open(pasture, at, from, goal))
+    + min(largest_allowance(pasture, at, from, goal), days_allowed(pasture, at, from, goal))
 }
 
 proof fn falls_short(pasture: Pasture, from: Int, goal: Int) {
@@ -83,7 +79,7 @@ proof fn all_give_at_most(pasture: Pasture, route: [Size], paddocks: Int, from: 
 proof fn one_gives_at_most(pasture: Pasture, route: [Size], at: Int, from: Int, goal: Int) {
   require pasture.allows(route), 0 <= from <= goal <= route.size
   decreases goal - from
-  claim feeds_from(route[from..goal], at) <= days_open(pasture, at, from, goal)
+  claim feeds_from(route[from..goal], at) <= days_allowed(pasture, at, from, goal)
 
   // The last feed in those days is allowed only after counting all the earlier ones.
   claim feeds_from(route[from..goal], at) == 0
