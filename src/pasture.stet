@@ -6,7 +6,7 @@ import ./farm { Farm }
 import ./plan { one_feed, weigh }
 import ./routes {
   feeds_from, grazes, has_gate, herd_after, is_booked, is_closed, is_one_move, is_open_way,
-  is_safe_next, is_safe_route, keeps_bookings, spare_grass,
+  is_safe_next, is_safe_route, keeps_bookings, leaves_a_feed, spare_grass,
 }
 import ./walks { Walks, lists_the_gates, reach_every_move }
 
@@ -212,30 +212,55 @@ fn allowances(farm: Farm) -> List<List<Feeds>> {
   days = farm.dates.size
   var allowance = List.filled(days, List.filled(farm.paddocks.size, Feeds(0)))
   for at, paddock in farm.paddocks {
-    var spare = weigh(paddock.cover, paddock) - weigh(paddock.residual, paddock)
-    for day in 0..days {
-      invariant spare == spare_grass(farm, at, day)
+    for day, feeds in feeds_if_rested(farm, at, days) {
       invariant every each_day in 0..days {
         every each in 0..farm.paddocks.size {
           allowance[each_day][each]
             == if each < at or (each == at and each_day < day) {
-              spare_feeds(farm, each_day, each)
+              watered_feeds(farm, each_day, each)
             } else {
               0
             }
         }
       }
 
-      spare += weigh(paddock.growth[day], paddock)
-      prove spare == spare_grass(farm, at, day + 1)
-      if paddock.has_water[day] and spare > 0 {
-        // The herd can't use more feeds than there are days.
-        allowance[day][at] = Feeds(min(spare / one_feed(farm), days))
-      }
+      if paddock.has_water[day] { allowance[day][at] = feeds }
     }
   }
 
   allowance
+}
+
+// Returns how many feeds a paddock could spare on each of this many days, if it had never been
+// grazed. Unlike its allowance, that's the same if it's dry or closed.
+pub fn feeds_if_rested(farm: Farm, at: Size, days: Size) -> List<Feeds> {
+  require at < farm.paddocks.size, days <= farm.dates.size
+  claim result.size == days and every day, feeds in result { feeds == spare_feeds(farm, day, at) }
+  claim every route: List<Size> {
+    if route.size < days {
+      leaves_a_feed(farm, route, at) == (feeds_from(route, at) < result[route.size])
+    }
+  }
+
+  paddock = farm.paddocks[at]
+  var spare = weigh(paddock.cover, paddock) - weigh(paddock.residual, paddock)
+  var feeds = List.filled(days, Feeds(0))
+  for day in 0..days {
+    invariant spare == spare_grass(farm, at, day) and feeds.size == days
+    invariant every each_day, each in feeds {
+      each == if each_day < day { spare_feeds(farm, each_day, at) } else { 0 }
+    }
+
+    spare += weigh(paddock.growth[day], paddock)
+    prove spare == spare_grass(farm, at, day + 1)
+
+    // The herd can't use more feeds than there are days.
+    if spare > 0 {
+      feeds[day] = Feeds(min(spare / one_feed(farm), farm.dates.size))
+    }
+  }
+
+  feeds
 }
 
 // Rules out the closed paddocks on each day, and all but the booked one.

@@ -5,8 +5,8 @@ part proofs/readiness
 import ./farm { Farm }
 import ./longest { longest_route, never_gave_up }
 import ./lookahead
-import ./pasture { Feeds, Pasture, narrower_stands_in, tighter_stands_in }
-import ./plan { Plan, Prospect, Stay, follow, offers_what_its_route_leaves, one_feed, weigh }
+import ./pasture { Feeds, Pasture, feeds_if_rested, narrower_stands_in, tighter_stands_in }
+import ./plan { Plan, Prospect, Stay, follow, offers_what_its_route_leaves }
 import ./routes { leaves_a_feed, leaves_a_way, feeds_from, shortfalls }
 import ./sweep
 
@@ -220,7 +220,7 @@ fn Aim.impose(self, edit pasture: Pasture, farm: Farm, day: Size, booked: Size) 
   }
 
   if @saves_a_feed {
-    feeds = feeds_if_rested(farm, day, booked)
+    feeds = feeds_if_rested(farm, booked, day + 1)[day]
     if feeds == 0 { return false }
 
     ration(edit pasture, day, booked, feeds - 1)
@@ -262,21 +262,4 @@ fn keep_to(edit pasture: Pasture, stays: [Stay]) {
   claim if stays.is_empty() { pasture == old pasture }
 
   for day, stay in stays { pasture.rule_out_all_but(day, [stay.paddock]) }
-}
-
-// Returns how many feeds a paddock could spare on this day, if it had never been grazed. Unlike its
-// allowance, that's the same if it's dry or closed.
-fn feeds_if_rested(farm: Farm, day: Size, at: Size) -> Feeds {
-  claim every route: List<Size> {
-    if route.size == day {
-      leaves_a_feed(farm, route, at) == (feeds_from(route, at) < result)
-    }
-  }
-
-  paddock = farm.paddocks[at]
-  var spare = weigh(paddock.cover, paddock) - weigh(paddock.residual, paddock)
-  for growth in paddock.growth[..day + 1] { spare += weigh(growth, paddock) }
-
-  // The herd can't use more feeds than there are days.
-  if spare > 0 { Feeds(min(spare / one_feed(farm), farm.dates.size)) } else { 0 }
 }
