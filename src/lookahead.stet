@@ -19,7 +19,7 @@ pub fn aim_for(edit pasture: Pasture, goal: Size) -> Bool {
   proof each_day_has_every_paddock(pasture, goal)
   rule_out_unreachable(edit pasture, goal)
   rule_out_dead_ends(edit pasture, goal)
-  has_enough_feeds(pasture, goal) and can_feed_bookings(pasture, goal)
+  has_enough_feeds(pasture, goal) and pasture.first_unfed_booking(goal) is none
 }
 
 fn rule_out_unreachable(edit pasture: Pasture, goal: Size) {
@@ -106,29 +106,6 @@ fn has_enough_feeds(pasture: Pasture, goal: Size) -> Bool {
       prove pasture.lasts_at_most(goal - 1) by { falls_short(pasture, day, goal) }
       return false
     }
-  }
-
-  true
-}
-
-// A paddock has to feed the herd on each of its booked days, after all its earlier ones.
-fn can_feed_bookings(pasture: Pasture, goal: Size) -> Bool {
-  proved require pasture.is_valid()
-  claim result or pasture.lasts_at_most(goal - 1)
-  claim cost.steps() <= goal + pasture.paddocks
-
-  var eaten = List.filled(pasture.paddocks, 0)
-  for day in 0..goal {
-    invariant every route: List<Size> {
-      if pasture.allows(route) and day <= route.size {
-        every at, feeds in eaten { feeds <= feeds_from(route[..day], at) }
-      }
-    }
-
-    booked = pasture.booked.get(day) else continue
-    if eaten[booked] >= pasture.allowance[day][booked] { return false }
-
-    eaten[booked] += 1
   }
 
   true

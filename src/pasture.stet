@@ -2,6 +2,7 @@
 // about a paddock's past is how many feeds have been taken from it, and not when.
 part proofs/pasture
 
+import cost
 import ./farm { Farm }
 import ./plan { one_feed, weigh }
 import ./routes {
@@ -327,6 +328,30 @@ pub fn Pasture.rule_out_all_but(edit self, day: Size, kept: [Size]) {
 }
 
 pub fn Pasture.days(self) -> Size { @allowance.size }
+
+// Returns the first of this many days that's booked for a paddock which couldn't feed the herd
+// then, even if it were grazed only on its booked days. No route gets past that day.
+pub fn Pasture.first_unfed_booking(self, days: Size) -> Size? {
+  proved require @is_valid()
+  claim if result is some(day) { day < days and @lasts_at_most(day) }
+  claim cost.steps() <= days + @paddocks
+
+  var eaten = List.filled(@paddocks, 0)
+  for day in 0..days {
+    invariant every route: List<Size> {
+      if @allows(route) and day <= route.size {
+        every at, feeds in eaten { feeds <= feeds_from(route[..day], at) }
+      }
+    }
+
+    booked = @booked.get(day) else continue
+    if eaten[booked] >= @allowance[day][booked] { return day }
+
+    eaten[booked] += 1
+  }
+
+  none
+}
 
 // A route that's one short of the goal isn't stopped by anything that was ruled out.
 pub proof fn stops_in_the_wider(narrow: Pasture, wider: Pasture, route: List<Size>, goal: Int) {

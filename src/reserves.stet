@@ -8,12 +8,14 @@ data Reserve { day: Size, limit: Feeds }
 
 pub type Reserves { by_paddock: List<List<Reserve>> }  // earliest first
 
-// Sets grass aside for the bookings in this many days.
+// Sets grass aside for the bookings in this many days, as far as any plan could get.
 pub fn Reserves.new(pasture: Pasture, days: Size) -> Reserves {
+  proved require pasture.is_valid()
+
+  until = pasture.first_unfed_booking(days) else days
   var by_paddock = List.filled(pasture.paddocks, List<Reserve>())
   for day, at in pasture.booked {
-    // No plan gets past a booking that the paddock's earlier ones leave no grass for.
-    if day >= days or by_paddock[at].size >= pasture.allowance[day][at] { break }
+    if day >= until { break }
 
     by_paddock[at].push(Reserve { day, limit: pasture.allowance[day][at] - 1 })
   }
