@@ -8,7 +8,7 @@ import ./sweep
 import ./tolls { Tolls }
 
 // Many narrow sweeps that learn from each other find more than one wide one. The beam still widens,
-// since only a sweep that keeps every way can settle some farms.
+// since only a sweep that keeps every candidate can settle some farms.
 const first_width = 4
 const sweeps_per_width = 16
 const sweeps_per_short_view = 4

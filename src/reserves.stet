@@ -1,5 +1,5 @@
 // The grass that's set aside for bookings. That's known from the start, so unlike a toll it needn't
-// be learned a sweep at a time. It only ranks the ways in a sweep, and never rules one out.
+// be learned a sweep at a time. It only ranks the routes in a sweep, and never rules one out.
 import ./pasture { Feeds, Pasture }
 
 // To keep this booking and its paddock's later ones, the herd can have taken at most `limit` feeds

@@ -1,6 +1,6 @@
 // One pass of the search, which is a beam search. It goes through the days in order, and keeps the
-// few cheapest ways of having the herd in each paddock. Keeping some for every paddock means that a
-// tempting dead end can't crowd out the way around it.
+// few cheapest candidates that have the herd in each paddock. Keeping some for every paddock means
+// that a tempting dead end can't crowd out the route around it.
 part proofs/sweep
 
 import ./pasture { Feeds, Pasture }
@@ -16,32 +16,34 @@ const last_feed_cost = 150
 // More than all the gates that a plan could go through, at 1000 a day for 10,000 years.
 const overriding_cost = 1 << 32
 
-// More than all of a plan's other costs. It's paid once, by a way that eats a booking's grass.
+// More than all of a plan's other costs. It's paid once, by a candidate that eats a booking's
+// grass.
 const starving_cost = 1 << 60
 
 pub data Sweep {
   route: List<Size>,    // the cheapest of the longest routes that were found
-  is_exhaustive: Bool,  // whether the beam was wide enough to keep every different way
+  is_exhaustive: Bool,  // whether the beam was wide enough to keep every different candidate
   setback: Setback?,    // none if the route fills the period
   work: Int,            // roughly in proportion to the time taken
 }
 
-// The first day when no way could go on without starving a booking, or go on at all. `eaten_out`
-// has the paddocks that one could have gone on into, if they still had grass to spare.
+// The first day when no candidate could go on without starving a booking, or go on at all.
+// `eaten_out` has the paddocks that one could have gone on into, if they still had grass to spare.
 pub data Setback { day: Size, eaten_out: List<Size> }
 
-// One way of getting through the days so far. `step` is its place in the trail.
-data Way { eaten: List<Feeds>, cost: Int, step: Size?, route: ProofOnly<List<Size>> }
+// A route through the days so far. `step` is its place in the trail.
+data Candidate { eaten: List<Feeds>, cost: Int, step: Size?, route: ProofOnly<List<Size>> }
 
-// Each step names the one before it, so that ways can share their past.
+// Each step names the one before it, so that candidates can share their past.
 data Step { paddock: Size, previous: Size?, route: ProofOnly<List<Size>> }
 
-// A way that could go on into a paddock: it's `ways[from][rank]`, and would then cost this much.
+// A candidate that could go on into a paddock: it's `candidates[from][rank]`, and would then cost
+// this much.
 data Arrival { from: Size, rank: Size, cost: Int }
 
 data Beam {
   width: Size,
-  ways: List<List<Way>>,  // by the paddock that the herd is in
+  candidates: List<List<Candidate>>,  // by the paddock that the herd is in
   trail: List<Step> = [],
   is_exhaustive: Bool = true,
   work: Int = 0,
@@ -55,69 +57,72 @@ pub fn run(pasture: Pasture, reserves: Reserves, edit tolls: Tolls, width: Size)
   claim pasture.allows(result.route) and pasture.stops(result.route)
   claim if result.is_exhaustive { pasture.lasts_at_most(result.route.size) }
 
-  var beam = Beam { width, ways: List.filled(pasture.paddocks, List<Way>()) }
-  unmoved = Way {
+  var beam = Beam { width, candidates: List.filled(pasture.paddocks, List<Candidate>()) }
+  unmoved = Candidate {
     eaten: List.filled(pasture.paddocks, Feeds(0)),
     cost: 0,
     step: none,
     route: proof_only([]),
   }
 
-  beam.ways[pasture.start].push(unmoved)
+  beam.candidates[pasture.start].push(unmoved)
   var setback: Setback? = none
   spec var days_filled = 0
   for day in 0..pasture.days() {
-    // Every way is safe. Until one is dropped, every safe route has a way that has eaten the same.
-    invariant days_filled == day and are_safe(beam.ways, pasture, day)
-    invariant if beam.is_exhaustive { stand_for_all(beam.ways, pasture, day) }
+    // Every candidate is safe. Until one is dropped, every safe route has a candidate that has
+    // eaten the same.
+    invariant days_filled == day and are_safe(beam.candidates, pasture, day)
+    invariant if beam.is_exhaustive { stand_for_all(beam.candidates, pasture, day) }
 
-    next = beam.next_ways(pasture, reserves, edit tolls, day)
+    next = beam.next_candidates(pasture, reserves, edit tolls, day)
     if setback is none and not next.any(has_hope) {
       setback = Setback { day, eaten_out: beam.allowed_nearby(pasture, day) }
     }
 
-    if next.all(ways => ways.is_empty()) { break }
+    if next.all(candidates => candidates.is_empty()) { break }
 
     if beam.is_exhaustive {
-      proof still_stand_for_all(beam.ways, next, pasture, day)
+      proof still_stand_for_all(beam.candidates, next, pasture, day)
     }
 
-    beam.ways = next
+    beam.candidates = next
     spec days_filled += 1
   }
 
   if beam.is_exhaustive {
-    proof none_is_longer(beam.ways, pasture, days_filled)
+    proof none_is_longer(beam.candidates, pasture, days_filled)
   }
 
   route = beam.cheapest_route()
   Sweep { route, setback, is_exhaustive: beam.is_exhaustive, work: beam.work }
 }
 
-// Returns the ways of going on for one more day, by the paddock that the herd is then in.
-fn Beam.next_ways(
+// Returns the candidates that go on for one more day, by the paddock that the herd is then in.
+fn Beam.next_candidates(
   edit self,
   pasture: Pasture,
   reserves: Reserves,
   edit tolls: Tolls,
   day: Size,
-) -> List<List<Way>> {
+) -> List<List<Candidate>> {
   proved require pasture.is_valid(), @width >= 1
-  proved require are_safe(@ways, pasture, day), are_traced(@ways, @trail)
-  claim @ways == old @ways and @width == old @width and (old @is_exhaustive or not @is_exhaustive)
+  proved require are_safe(@candidates, pasture, day), are_traced(@candidates, @trail)
+  claim @candidates == old @candidates
+    and @width == old @width
+    and (old @is_exhaustive or not @is_exhaustive)
   claim are_safe(result, pasture, day + 1)
     and are_traced(result, @trail)
-    and are_traced(@ways, @trail)
-  claim every to, kept in result { go_on(@ways, kept, pasture, day, to, @is_exhaustive) }
+    and are_traced(@candidates, @trail)
+  claim every to, kept in result { go_on(@candidates, kept, pasture, day, to, @is_exhaustive) }
 
-  var next = List<List<Way>>()
+  var next = List<List<Candidate>>()
   for to in 0..pasture.paddocks {
-    invariant next.size == to and are_traced(next, @trail) and are_traced(@ways, @trail)
+    invariant next.size == to and are_traced(next, @trail) and are_traced(@candidates, @trail)
 
     arrivals = @arrivals(pasture, reserves, edit tolls, day, to)
     spec offered = arrivals
     kept = @keep_cheapest(arrivals, to)
-    proof keeps_safe_ways(@ways, offered, kept, pasture, day, to)
+    proof keeps_safe_candidates(@candidates, offered, kept, pasture, day, to)
     next.push(kept)
   }
 
@@ -134,30 +139,31 @@ fn Beam.arrivals(
 ) -> List<Arrival> {
   proved require pasture.is_valid()
   claim every arrival in result {
-    can_enter(@ways, arrival.from, arrival.rank, pasture, day, to)
+    can_enter(@candidates, arrival.from, arrival.rank, pasture, day, to)
   }
 
   claim every from in pasture.reach[day].near[to] {
-    all_arrive(@ways, from, result, pasture, day, to)
+    all_arrive(@candidates, from, result, pasture, day, to)
   }
 
   allowance = pasture.allowance[day][to]
   limit = reserves.limit(day, to)
 
-  // A booking leaves only the ways that reach one paddock, and they may all have walled themselves
-  // in. So once the tidiest sweep has failed, the herd tries to leave a feed to come back through.
-  keeps_ways_open = tolls.is_raised and not pasture.booked.is_empty()
+  // A booking leaves only the candidates that reach one paddock, and they may all have walled
+  // themselves in. So once the tidiest sweep has failed, the herd tries to leave a feed to come
+  // back through.
+  spares_last_feeds = tolls.is_raised and not pasture.booked.is_empty()
   var arrivals = List<Arrival>()
   for index, from in pasture.reach[day].near[to] {
     gates = pasture.reach[day].gates[to][index]
-    for rank, way in @ways[from] {
-      if way.eaten[to] >= allowance { continue }
+    for rank, candidate in @candidates[from] {
+      if candidate.eaten[to] >= allowance { continue }
 
-      feeds_left = allowance - way.eaten[to]
+      feeds_left = allowance - candidate.eaten[to]
       var cost = if from == to { 0 } else { cost_of_move(pasture, tolls, gates, feeds_left) }
-      if keeps_ways_open and feeds_left == 1 { cost += last_feed_cost }
-      if way.eaten[to] >= limit and way.cost < starving_cost { cost += starving_cost }
-      arrivals.push(Arrival { from, rank, cost: way.cost + cost + tolls.charge(day, to) })
+      if spares_last_feeds and feeds_left == 1 { cost += last_feed_cost }
+      if candidate.eaten[to] >= limit and candidate.cost < starving_cost { cost += starving_cost }
+      arrivals.push(Arrival { from, rank, cost: candidate.cost + cost + tolls.charge(day, to) })
     }
   }
 
@@ -172,77 +178,84 @@ fn cost_of_move(pasture: Pasture, tolls: Tolls, gates: Int, feeds_left: Int) -> 
   move_cost + move_cost / feeds_left + min(gate_cost * (gates - 1), max_walk_cost)
 }
 
-// Two ways that have eaten the same have the same future, so only the cheaper one is kept.
-fn Beam.keep_cheapest(edit self, take arrivals: List<Arrival>, to: Size) -> List<Way> {
-  proved require are_traced(@ways, @trail), @width >= 1
-  claim @ways == old @ways and @width == old @width and (old @is_exhaustive or not @is_exhaustive)
+// Two candidates that have eaten the same have the same future, so only the cheaper one is kept.
+fn Beam.keep_cheapest(edit self, take arrivals: List<Arrival>, to: Size) -> List<Candidate> {
+  proved require are_traced(@candidates, @trail), @width >= 1
+  claim @candidates == old @candidates
+    and @width == old @width
+    and (old @is_exhaustive or not @is_exhaustive)
   claim (old @trail).is_prefix_of(@trail) and is_linked(@trail)
-  claim every way in result { leads_along(@trail, way.step, way.route) }
-  claim every way in result {
-    any arrival in old arrivals { comes_by(way, @ways, arrival, to) }
+  claim every candidate in result { leads_along(@trail, candidate.step, candidate.route) }
+  claim every candidate in result {
+    any arrival in old arrivals { comes_by(candidate, @candidates, arrival, to) }
   }
 
   claim (old arrivals).is_empty() or not result.is_empty()
   claim if @is_exhaustive {
     every arrival in old arrivals {
-      any way in result { eats_like(way, @ways, arrival, to) }
+      any candidate in result { eats_like(candidate, @candidates, arrival, to) }
     }
   }
 
   arrivals.sort_by(arrival => arrival.cost)
   @work += 1 + 10 * arrivals.size
-  var kept = List<Way>(), seen = Set<List<Feeds>>()
+  var kept = List<Candidate>(), seen = Set<List<Feeds>>()
   for done, arrival in arrivals {
     invariant every eaten: List<Feeds> {
       if seen.has(eaten) {
-        any way in kept { is_one_more(way.eaten, eaten, to) }
+        any candidate in kept { is_one_more(candidate.eaten, eaten, to) }
       }
     }
 
     invariant every each in arrivals[..done] {
-      any way in kept { eats_like(way, @ways, each, to) }
+      any candidate in kept { eats_like(candidate, @candidates, each, to) }
     }
 
-    way = @ways[arrival.from][arrival.rank]
-    @work += 50 + way.eaten.size
-    if seen.has(way.eaten) { continue }
+    candidate = @candidates[arrival.from][arrival.rank]
+    @work += 50 + candidate.eaten.size
+    if seen.has(candidate.eaten) { continue }
     if kept.size == @width {
       @is_exhaustive = false
       break
     }
 
-    seen.add(way.eaten)
-    var eaten = way.eaten
+    seen.add(candidate.eaten)
+    var eaten = candidate.eaten
     eaten[to] += 1
-    route: ProofOnly<List<Size>> = proof_only(way.route + [to])
-    kept.push(Way { eaten, cost: arrival.cost, step: @trail.size, route })
-    @trail.push(Step { paddock: to, previous: way.step, route })
+    route: ProofOnly<List<Size>> = proof_only(candidate.route + [to])
+    kept.push(Candidate { eaten, cost: arrival.cost, step: @trail.size, route })
+    @trail.push(Step { paddock: to, previous: candidate.step, route })
   }
 
   kept
 }
 
-// Whether any of these ways has left the grass that's set aside for bookings.
-fn has_hope(ways: List<Way>) -> Bool { ways.any(way => way.cost < starving_cost) }
+// Whether any of these candidates has left the grass that's set aside for bookings.
+fn has_hope(candidates: List<Candidate>) -> Bool {
+  candidates.any(candidate => candidate.cost < starving_cost)
+}
 
-// Returns the paddocks that are allowed on this day, and in reach of any such way in the beam.
+// Returns the paddocks that are allowed on this day, and in reach of any such candidate in the
+// beam.
 fn Beam.allowed_nearby(self, pasture: Pasture, day: Size) -> List<Size> {
   var found = List<Size>()
   for at, near in pasture.reach[day].near {
-    if pasture.allowance[day][at] > 0 and near.any(from => has_hope(@ways[from])) { found.push(at) }
+    if pasture.allowance[day][at] > 0 and near.any(from => has_hope(@candidates[from])) {
+      found.push(at)
+    }
   }
 
   found
 }
 
 fn Beam.cheapest_route(self) -> List<Size> {
-  proved require are_traced(@ways, @trail)
-  claim any ways in @ways {
-    any way in ways { way.route == result }
+  proved require are_traced(@candidates, @trail)
+  claim any candidates in @candidates {
+    any candidate in candidates { candidate.route == result }
   }
 
-  leaders = @ways.filter_map(ways => ways.first())
-  cheapest = leaders.min_by(way => way.cost) else panic("the beam is never left empty")
+  leaders = @candidates.filter_map(candidates => candidates.first())
+  cheapest = leaders.min_by(candidate => candidate.cost) else panic("the beam is never left empty")
   var route = List<Size>(), step = cheapest.step
 
   spec var rest = cheapest.route

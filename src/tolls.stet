@@ -18,7 +18,7 @@ pub fn Tolls.new(pasture: Pasture) -> Tolls {
 }
 
 // The first sweep pays nothing, which gives the tidiest plan. After that, a little jitter keeps the
-// beam from filling up with near copies of one way, which would all meet the same dead end.
+// beam from filling up with near copies of one route, which would all meet the same dead end.
 pub fn Tolls.charge(edit self, day: Size, paddock: Size) -> Int {
   if @is_raised { @by_day[day][paddock] + @rng.below(max_jitter) } else { 0 }
 }
