@@ -3,6 +3,7 @@
 // has a limit on its work.
 import ./lookahead
 import ./pasture { Pasture, stops_in_the_wider }
+import ./ranking
 import ./reserves { Reserves }
 import ./sweep
 import ./tolls { Tolls }
@@ -65,8 +66,8 @@ pub fn longest_route(take pasture: Pasture, goal: Size, max_work: Int) -> Findin
 
     work += found.work
     if work >= max_work { return Finding { route: best, gave_up: true } }
-    if found.setback is some(setback) { tolls.raise(setback.eaten_out, setback.day) }
-    if pasture.has_long_walks { tolls.save_a_refuge(pasture, found.route.size) }
+
+    ranking.learn(edit tolls, pasture, found.setback, found.route.size)
     sweeps += 1
     if sweeps % sweeps_per_width == 0 { width *= 2 }
   }

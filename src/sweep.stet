@@ -1,24 +1,14 @@
 // One pass of the search, which is a beam search. It goes through the days in order, and keeps the
 // few cheapest candidates that have the herd in each paddock. Keeping some for every paddock means
-// that a tempting dead end can't crowd out the route around it.
+// that a tempting dead end can't crowd out the route around it. src/ranking.stet says what
+// makes one cheaper than another.
 part proofs/sweep
 
 import ./pasture { Feeds, Pasture }
+import ./ranking { Cost, Price, Setback }
 import ./reserves { Reserves }
 import ./routes { feeds_from, herd_after }
 import ./tolls { Tolls }
-
-const move_cost = 100
-const gate_cost = 3
-const max_walk_cost = 60
-const last_feed_cost = 150
-
-// More than all the gates that a plan could go through, at 1000 a day for 10,000 years.
-const overriding_cost = 1 << 32
-
-// More than all of a plan's other costs. It's paid once, by a candidate that eats a booking's
-// grass.
-const starving_cost = 1 << 60
 
 pub data Sweep {
   route: List<Size>,    // the cheapest of the longest routes that were found
@@ -27,19 +17,15 @@ pub data Sweep {
   work: Int,            // roughly in proportion to the time taken
 }
 
-// The first day when no candidate could go on without starving a booking, or go on at all.
-// `eaten_out` has the paddocks that one could have gone on into, if they still had grass to spare.
-pub data Setback { day: Size, eaten_out: List<Size> }
-
 // A route through the days so far. `step` is its place in the trail.
-data Candidate { eaten: List<Feeds>, cost: Int, step: Size?, route: ProofOnly<List<Size>> }
+data Candidate { eaten: List<Feeds>, cost: Cost, step: Size?, route: ProofOnly<List<Size>> }
 
 // Each step names the one before it, so that candidates can share their past.
 data Step { paddock: Size, previous: Size?, route: ProofOnly<List<Size>> }
 
 // A candidate that could go on into a paddock: it's `candidates[from][rank]`, and would then cost
 // this much.
-data Arrival { from: Size, rank: Size, cost: Int }
+data Arrival { from: Size, rank: Size, cost: Cost }
 
 data Beam {
   width: Size,
@@ -60,7 +46,7 @@ pub fn run(pasture: Pasture, reserves: Reserves, edit tolls: Tolls, width: Size)
   var beam = Beam { width, candidates: List.filled(pasture.paddocks, List<Candidate>()) }
   unmoved = Candidate {
     eaten: List.filled(pasture.paddocks, Feeds(0)),
-    cost: 0,
+    cost: Cost.zero(),
     step: none,
     route: proof_only([]),
   }
@@ -147,35 +133,19 @@ fn Beam.arrivals(
   }
 
   allowance = pasture.allowance[day][to]
-  limit = reserves.limit(day, to)
-
-  // A booking leaves only the candidates that reach one paddock, and they may all have walled
-  // themselves in. So once the tidiest sweep has failed, the herd tries to leave a feed to come
-  // back through.
-  spares_last_feeds = tolls.is_raised and not pasture.booked.is_empty()
+  price = Price(pasture, reserves, tolls, day, to)
   var arrivals = List<Arrival>()
   for index, from in pasture.reach[day].near[to] {
     gates = pasture.reach[day].gates[to][index]
     for rank, candidate in @candidates[from] {
       if candidate.eaten[to] >= allowance { continue }
 
-      feeds_left = allowance - candidate.eaten[to]
-      var cost = if from == to { 0 } else { cost_of_move(pasture, tolls, gates, feeds_left) }
-      if spares_last_feeds and feeds_left == 1 { cost += last_feed_cost }
-      if candidate.eaten[to] >= limit and candidate.cost < starving_cost { cost += starving_cost }
-      arrivals.push(Arrival { from, rank, cost: candidate.cost + cost + tolls.charge(day, to) })
+      cost = price.added_to(candidate.cost, candidate.eaten[to], gates, edit tolls)
+      arrivals.push(Arrival { from, rank, cost })
     }
   }
 
   arrivals
-}
-
-fn cost_of_move(pasture: Pasture, tolls: Tolls, gates: Int, feeds_left: Int) -> Int {
-  // Until there are tolls to weigh them against, few moves come strictly before short walks.
-  if pasture.has_long_walks and not tolls.is_raised { return overriding_cost + gates }
-
-  // A move costs less if there's more to eat, since the next is further off.
-  move_cost + move_cost / feeds_left + min(gate_cost * (gates - 1), max_walk_cost)
 }
 
 // Two candidates that have eaten the same have the same future, so only the cheaper one is kept.
@@ -232,7 +202,7 @@ fn Beam.keep_cheapest(edit self, take arrivals: List<Arrival>, to: Size) -> List
 
 // Whether any of these candidates has left the grass that's set aside for bookings.
 fn has_hope(candidates: List<Candidate>) -> Bool {
-  candidates.any(candidate => candidate.cost < starving_cost)
+  candidates.any(candidate => not candidate.cost.starves_a_booking())
 }
 
 // Returns the paddocks that are allowed on this day, and in reach of any such candidate in the

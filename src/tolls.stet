@@ -3,7 +3,7 @@
 import random
 import ./pasture { Pasture }
 
-// These are on the scale of the sweep's cost for a move, and were chosen by trying farms with
+// These are on the scale of `move_cost` in src/ranking.stet, and were chosen by trying farms with
 // droughts, few gates and almost no grass to spare.
 const rise = 40
 const max_jitter = 50
