@@ -3,8 +3,8 @@
 part proofs/pasture
 
 import cost
-import ./farm { Farm }
-import ./plan { one_feed, weigh }
+import ./farm { Farm, Paddock }
+import ./plan { Weight, one_feed, weigh }
 import ./routes {
   feeds_from, grazes, has_gate, herd_after, is_booked, is_closed, is_one_move, is_open_way,
   is_safe_next, is_safe_route, keeps_bookings, leaves_a_feed, spare_grass,
@@ -213,55 +213,59 @@ fn allowances(farm: Farm) -> List<List<Feeds>> {
   days = farm.dates.size
   var allowance = List.filled(days, List.filled(farm.paddocks.size, Feeds(0)))
   for at, paddock in farm.paddocks {
-    for day, feeds in feeds_if_rested(farm, at, days) {
+    var rested = Rested(paddock)
+    for day in 0..days {
+      invariant rested.spare == spare_grass(farm, at, day)
       invariant every each_day in 0..days {
         every each in 0..farm.paddocks.size {
           allowance[each_day][each]
             == if each < at or (each == at and each_day < day) {
-              watered_feeds(farm, each_day, each)
+              spare_feeds(farm, each_day, each)
             } else {
               0
             }
         }
       }
 
-      if paddock.has_water[day] { allowance[day][at] = feeds }
+      rested.grow(paddock, day)
+      prove rested.spare == spare_grass(farm, at, day + 1)
+      if paddock.has_water[day] { allowance[day][at] = rested.feeds(farm) }
     }
   }
 
   allowance
 }
 
-// Returns how many feeds a paddock could spare on each of this many days, if it had never been
-// grazed. Unlike its allowance, that's the same if it's dry or closed.
-pub fn feeds_if_rested(farm: Farm, at: Size, days: Size) -> List<Feeds> {
-  require at < farm.paddocks.size, days <= farm.dates.size
-  claim result.size == days and every day, feeds in result { feeds == spare_feeds(farm, day, at) }
+// Returns how many feeds a paddock could spare on this day, if it had never been grazed. Unlike its
+// allowance, that's the same if it's dry or closed.
+pub fn feeds_if_rested(farm: Farm, day: Size, at: Size) -> Feeds {
   claim every route: List<Size> {
-    if route.size < days {
-      leaves_a_feed(farm, route, at) == (feeds_from(route, at) < result[route.size])
+    if route.size == day {
+      leaves_a_feed(farm, route, at) == (feeds_from(route, at) < result)
     }
   }
 
   paddock = farm.paddocks[at]
-  var spare = weigh(paddock.cover, paddock) - weigh(paddock.residual, paddock)
-  var feeds = List.filled(days, Feeds(0))
-  for day in 0..days {
-    invariant spare == spare_grass(farm, at, day) and feeds.size == days
-    invariant every each_day, each in feeds {
-      each == if each_day < day { spare_feeds(farm, each_day, at) } else { 0 }
-    }
+  var rested = Rested(paddock)
+  for each_day in 0..day + 1 { rested.grow(paddock, each_day) }
+  rested.feeds(farm)
+}
 
-    spare += weigh(paddock.growth[day], paddock)
-    prove spare == spare_grass(farm, at, day + 1)
+// A paddock that has never been grazed. `spare` is its grass above the residual, and may be
+// negative.
+data Rested { spare: Weight }
 
-    // The herd can't use more feeds than there are days.
-    if spare > 0 {
-      feeds[day] = Feeds(min(spare / one_feed(farm), farm.dates.size))
-    }
-  }
+fn Rested.new(paddock: Paddock) -> Rested {
+  Rested { spare: weigh(paddock.cover, paddock) - weigh(paddock.residual, paddock) }
+}
 
-  feeds
+fn Rested.grow(edit self, paddock: Paddock, day: Size) {
+  @spare += weigh(paddock.growth[day], paddock)
+}
+
+// The herd can't use more feeds than there are days.
+fn Rested.feeds(self, farm: Farm) -> Feeds {
+  if @spare > 0 { Feeds(min(@spare / one_feed(farm), farm.dates.size)) } else { 0 }
 }
 
 // Rules out the closed paddocks on each day, and all but the booked one.

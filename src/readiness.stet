@@ -220,7 +220,7 @@ fn Aim.impose(self, edit pasture: Pasture, farm: Farm, day: Size, booked: Size) 
   }
 
   if @saves_a_feed {
-    feeds = feeds_if_rested(farm, booked, day + 1)[day]
+    feeds = feeds_if_rested(farm, day, booked)
     if feeds == 0 { return false }
 
     ration(edit pasture, day, booked, feeds - 1)

@@ -46,7 +46,7 @@ spec fn counts_the_feeds(farm: Farm, allowance: [List<Feeds>]) -> Bool {
   allowance.size == farm.dates.size
     and (every row in allowance { row.size == farm.paddocks.size })
     and every day in 0..allowance.size {
-      every at in 0..farm.paddocks.size { allowance[day][at] == watered_feeds(farm, day, at) }
+      every at in 0..farm.paddocks.size { allowance[day][at] == spare_feeds(farm, day, at) }
     }
 }
 
@@ -59,20 +59,16 @@ spec fn counts_the_open_feeds(farm: Farm, allowance: [List<Feeds>]) -> Bool {
           == if is_closed(farm, day, at) or not keeps_bookings(farm, day, at) {
             0
           } else {
-            watered_feeds(farm, day, at)
+            spare_feeds(farm, day, at)
           }
       }
     }
 }
 
-spec fn watered_feeds(farm: Farm, day: Int, at: Int) -> Int {
-  if farm.paddocks[at].has_water[day] { spare_feeds(farm, day, at) } else { 0 }
-}
-
 spec fn spare_feeds(farm: Farm, day: Int, at: Int) -> Int {
   opaque
   spare = spare_grass(farm, at, day + 1)
-  if spare <= 0 { return 0 }
+  if not farm.paddocks[at].has_water[day] or spare <= 0 { return 0 }
   min(spare / (farm.appetite.units * 10_000), farm.dates.size)
 }
 
