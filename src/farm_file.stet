@@ -3,15 +3,8 @@ part proofs/farm_file
 
 import time
 import unicode
-import ./farm {
-  Amount, Booking, Closure, Farm, Figure, Gate, Paddock, PositiveAmount, Span, WalkLimit,
-}
-
-// `line` is none if the mistake is in no one line, as when something was left out of the file.
-pub data Mistake { line: Int?, message: Text }
-
-// A line that isn't blank, without its comment.
-data Line { number: Int, keyword: Text, words: List<Text> }
+import ./farm { Amount, Booking, Closure, Farm, Gate, Paddock, PositiveAmount, Span, WalkLimit }
+import ./farm_line { Line, Mistake }
 
 // A value that changes by date. Each change holds until the next, whatever order they're written
 // in.
@@ -56,24 +49,7 @@ data Draft {
 pub fn parse(text: Str) -> Farm {
   var draft = Draft {}
   for index, written in text.trim_prefix("\u{feff}").lines() {
-    // An editor may show a new line at any of these, and a comment would then hide that line.
-    if written.trim_end().chars.any(is_line_break) {
-      fail Mistake { line: index + 1, message: "a line has to end with LF or CR LF" }
-    }
-
-    (content, comment) = written.cut('#')
-    words: List<Text> = content.words().map(word => copy word)
-    keyword = words.first() else continue
-    line = Line { number: index + 1, keyword: keyword.lower_ascii(), words: words[1..] }
-    if line.keyword is "paddock" | "lane" | "start" | "gate"
-        and comment is some(after)
-        and not is_set_apart(content, after) {
-      fail line.mistake(
-        "a name can't hold \"#\". For a comment, put a space before and after the \"#\""
-      )
-    }
-
-    draft.add(line)
+    if Line.read(index + 1, written) is some(line) { draft.add(line) }
   }
 
   farm = draft.finish()
@@ -91,15 +67,6 @@ fn refuse_double_bookings(farm: Farm) {
       fail Mistake { line: none, message: "more than one paddock is booked for {date}: {names}" }
     }
   }
-}
-
-// All of Unicode's, which from LF to CR include the vertical tab and the form feed.
-fn is_line_break(c: Char) -> Bool { c is '\n'..='\r' | '\u{85}' | '\u{2028}' | '\u{2029}' }
-
-// Whether the # between these two is a word by itself. In "Lot #1", it may be part of the name.
-fn is_set_apart(before: Str, after: Str) -> Bool {
-  (before.ends_with(" ") or before.ends_with("\t"))
-    and (after.starts_with(" ") or after.starts_with("\t") or after.trim_end().is_empty())
 }
 
 fn Draft.add(edit self, line: Line) {
@@ -244,7 +211,7 @@ spec fn Schedule.is_in_force<T: Copy + Equal>(self, value: T, date: time.Date) -
     }
 }
 
-spec fn are_consecutive(dates: [time.Date]) -> Bool {
+pub spec fn are_consecutive(dates: [time.Date]) -> Bool {
   dates.size > 0 and every day in 1..dates.size {
     every date: time.Date { (date < dates[day]) == (date <= dates[day - 1]) }
   }
@@ -487,76 +454,4 @@ spec fn is_off_since(water: Schedule<Bool>, began: time.Date, date: time.Date) -
 
 fn Section.lacks(self, what: Str) -> Mistake {
   @heading.mistake("paddock \"{@heading.rest()}\" has no line for {what}")
-}
-
-fn Line.mistake(self, message: Str) -> Mistake { Mistake { line: @number, message } }
-
-fn Line.rest(self) -> Text { @words.join(" ") }
-
-// Returns the value in a line that may end with a date.
-fn Line.undated(self) -> Text {
-  if @words is not ([_] | [_, "from", _]) {
-    fail @mistake("expected \"{@keyword} VALUE\" or \"{@keyword} VALUE from DATE\"")
-  }
-
-  @words[0]
-}
-
-fn Line.period(self) -> List<time.Date> {
-  claim if succeeds { are_consecutive(result) }
-
-  [first, "to", last] = @words else fail @mistake("expected \"period FIRST-DATE to LAST-DATE\"")
-  if @date(last) < @date(first) { fail @mistake("the period ends before it begins") }
-  @date(first).through(@date(last))
-}
-
-fn Line.walk_limit(self) -> WalkLimit {
-  text = @rest()
-  if text.parse_digits(10) is some(gates) and WalkLimit.of(gates) is some(limit) { return limit }
-  fail @mistake("walk needs a whole number from 1 to 1000, but found \"{text}\"")
-}
-
-// Returns none for a closure of every day.
-fn Line.closure(self) -> Span? {
-  if @words.is_empty() { return none }
-
-  [first, "to", last] =
-    @words else fail @mistake("expected \"closed\" or \"closed FIRST-DATE to LAST-DATE\"")
-  span = Span { first: @date(first), last: @date(last) }
-  if span.last < span.first { fail @mistake("the closure ends before it begins") }
-  span
-}
-
-fn Line.booking(self) -> Span {
-  span = match @words {
-    [date] => Span { first: @date(date), last: @date(date) }
-    [first, "to", last] => Span { first: @date(first), last: @date(last) }
-    else => fail @mistake("expected \"booked DATE\" or \"booked FIRST-DATE to LAST-DATE\"")
-  }
-
-  if span.last < span.first { fail @mistake("the booking ends before it begins") }
-  span
-}
-
-fn Line.date(self, text: Str) -> time.Date {
-  time.Date.parse(text) else fail @mistake("\"{text}\" isn't a date such as 2027-03-01")
-}
-
-fn Line.amount(self, text: Str) -> Amount {
-  figure = Figure.read(text) else fail @mistake(
-    "{@keyword} needs a plain number with at most 4 decimal places, but found \"{text}\""
-  )
-  Amount.of(figure) else fail @mistake("{@keyword} has to be from 0 to 1,000,000,000")
-}
-
-fn Line.positive_amount(self, text: Str) -> PositiveAmount {
-  PositiveAmount.of(@amount(text)) else fail @mistake("{@keyword} has to be more than 0")
-}
-
-fn Line.yes_or_no(self, text: Str) -> Bool {
-  match text.lower_ascii() {
-    "yes" => true
-    "no" => false
-    else => fail @mistake("{@keyword} needs yes or no, but found \"{text}\"")
-  }
 }
