@@ -5,10 +5,7 @@ import time
 import unicode
 import ./farm { Amount, Booking, Closure, Farm, Gate, Paddock, PositiveAmount, Span, WalkLimit }
 import ./farm_line { Line, Mistake }
-
-// A value that changes by date. Each change holds until the next, whatever order they're written
-// in.
-data Schedule<T> { initial: T? = none, changes: Map<time.Date, T> = Map() }
+import ./schedule { Schedule, are_consecutive }
 
 // What has been said so far about one paddock, or about every paddock.
 data Facts {
@@ -141,8 +138,8 @@ fn Facts.add(edit self, line: Line, expected: Str) {
     "area" => set_once(edit @area, line.positive_amount(line.rest()), line)
     "cover" => set_once(edit @cover, line.amount(line.rest()), line)
     "residual" => set_once(edit @residual, line.amount(line.rest()), line)
-    "growth" => @growth.add(line.amount(line.undated()), line)
-    "water" => @water.add(line.yes_or_no(line.undated()), line)
+    "growth" => add_to_schedule(edit @growth, line.amount(line.undated()), line)
+    "water" => add_to_schedule(edit @water, line.yes_or_no(line.undated()), line)
     else => fail line.mistake("expected {expected}, but found \"{line.keyword}\"")
   }
 }
@@ -152,69 +149,14 @@ fn set_once<T>(edit slot: T?, take value: T, line: Line) {
   slot = value
 }
 
-fn Schedule.add<T>(edit self, take value: T, line: Line) {
-  [_, "from", written] = line.words else return set_once(edit @initial, value, line)
+fn add_to_schedule<T>(edit values: Schedule<T>, take value: T, line: Line) {
+  [_, "from", written] = line.words else return set_once(edit values.initial, value, line)
   date = line.date(written)
-  if @changes.has(date) {
+  if values.changes.has(date) {
     fail line.mistake("{line.keyword} is given twice for {date}")
   }
 
-  @changes[date] = value
-}
-
-fn Schedule.is_empty<T>(self) -> Bool { @initial is none and @changes.is_empty() }
-
-// Returns the value on each of these consecutive dates, or none if the first date has no value.
-fn Schedule.daily<T: Copy + Equal>(self, dates: [time.Date]) -> List<T>? {
-  proved require are_consecutive(dates)
-  claim (result is none)
-    == (@initial is none and every changed, _ in @changes { dates[0] < changed })
-  claim if result is some(values) { @gives(values, dates) }
-
-  latest_earlier = @changes.keys().filter(date => date < dates[0]).max()
-  var current: T? = if latest_earlier is some(date) { @changes.get(date) } else { @initial }
-  spec first = current
-  prove if latest_earlier is some(date) {
-    @changes.has(date)
-      and date < dates[0]
-      and every other, _ in @changes { not (date < other < dates[0]) }
-  } else {
-    every other, _ in @changes { dates[0] <= other }
-  }
-
-  prove if first is some(value) and not @changes.has(dates[0]) { @is_in_force(value, dates[0]) }
-  var values = List<T>()
-  for day, date in dates {
-    invariant values.size == day
-      and every done, value in values { @is_in_force(value, dates[done]) }
-    invariant current == if day == 0 { first } else { some(values[day - 1]) }
-
-    if @changes.get(date) is some(value) { current = value }
-    prove if current is some(value) { @is_in_force(value, date) }
-    values.push(try current)
-  }
-
-  values
-}
-
-spec fn Schedule.gives<T: Copy + Equal>(self, values: [T], dates: [time.Date]) -> Bool {
-  values.size == dates.size and every day, date in dates { @is_in_force(values[day], date) }
-}
-
-// Whether the value comes from the latest line that isn't dated after this day.
-spec fn Schedule.is_in_force<T: Copy + Equal>(self, value: T, date: time.Date) -> Bool {
-  (@initial == value and every changed, _ in @changes { date < changed })
-    or any latest, given in @changes {
-      latest <= date
-        and given == value
-        and every other, _ in @changes { not (latest < other <= date) }
-    }
-}
-
-pub spec fn are_consecutive(dates: [time.Date]) -> Bool {
-  dates.size > 0 and every day in 1..dates.size {
-    every date: time.Date { (date < dates[day]) == (date <= dates[day - 1]) }
-  }
+  values.changes[date] = value
 }
 
 fn Draft.finish(self) -> Farm {
@@ -416,17 +358,6 @@ spec fn overrides(
     and farm.changes.get(began) == false
     and own.is_in_force(true, date)
     and every said, _ in own.changes { not (began <= said <= date) }
-}
-
-spec fn Schedule.or_else<T: Copy + Equal>(self, other: Schedule<T>) -> Schedule<T> {
-  if @initial is not none or @changes.size > 0 { self } else { other }
-}
-
-// Whether a line has this date, and is the one in force on that day.
-spec fn Schedule.is_latest<T: Copy + Equal>(self, since: time.Date, date: time.Date) -> Bool {
-  @changes.has(since)
-    and since <= date
-    and every other, _ in @changes { not (since < other <= date) }
 }
 
 // While the farm's water is shut off, a paddock has water only if it has said so since.

@@ -1,7 +1,7 @@
 // Reads one line of a farm file, and the figures and dates in it.
 import time
 import ./farm { Amount, Figure, PositiveAmount, Span, WalkLimit }
-import ./farm_file { are_consecutive }
+import ./schedule { are_consecutive }
 
 // `line` is none if the mistake is in no one line, as when something was left out of the file.
 pub data Mistake { line: Int?, message: Text }
