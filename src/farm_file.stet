@@ -183,20 +183,13 @@ fn Draft.finish(self) -> Farm {
     lanes,
     file_order: @positions.values().sorted_by(position => @place(@sections[position])),
     gates: @gates.map(line => @gate(line)),
-    closures: @closures(),
+    closures: @sections.flat_map(section => {
+      section.closures.map(span => Closure { place: @place(section), span })
+    }),
     bookings: @sections.flat_map(section => {
       section.bookings.map(span => Booking { paddock: @place(section), span })
     }),
   }
-}
-
-fn Draft.closures(self) -> List<Closure> {
-  var closures = List<Closure>()
-  for section in @sections {
-    for span in section.closures { closures.push(Closure { place: @place(section), span }) }
-  }
-
-  closures
 }
 
 fn missing(keyword: Str) -> Mistake {
