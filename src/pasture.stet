@@ -88,6 +88,19 @@ pub spec fn Pasture.tightens(self, wider: Pasture, day: Int) -> Bool {
     }
 }
 
+// Whether this is `wider` with just those paddocks ruled out, on just those days.
+pub spec fn Pasture.rules_out_just(self, wider: Pasture, is_out: fn(Size, Size) -> Bool) -> Bool {
+  @is_valid()
+    and @start == wider.start
+    and @paddocks == wider.paddocks
+    and @reach == wider.reach
+    and every day in 0..@allowance.size {
+      every at in 0..@paddocks {
+        @allowed(day, at) == if is_out(Size(day), Size(at)) { 0 } else { wider.allowed(day, at) }
+      }
+    }
+}
+
 // Whether `wider` allows every route that this does, and no more days for one that lasts until
 // `day`.
 pub spec fn Pasture.stands_in_for(self, wider: Pasture, day: Int) -> Bool {
@@ -153,7 +166,16 @@ pub fn Pasture.new(farm: Farm) -> Pasture {
     allowance,
   }
 
-  pasture.heed_closures_and_bookings(farm)
+  pasture.heed_closures(farm)
+  pasture.heed_bookings(farm)
+  prove counts_the_open_feeds(farm, pasture.allowance)
+  prove pasture.has_the_moves_of(farm)
+  prove every route: List<Size> {
+    every to: Size {
+      pasture.allows_next(route, to) == is_safe_next(farm, route, to)
+    }
+  }
+
   pasture
 }
 
@@ -268,21 +290,56 @@ fn Rested.feeds(self, farm: Farm) -> Feeds {
   if @spare > 0 { Feeds(min(@spare / one_feed(farm), farm.dates.size)) } else { 0 }
 }
 
-// Rules out the closed paddocks on each day, and all but the booked one.
-fn Pasture.heed_closures_and_bookings(edit self, farm: Farm) {
-  proved require @is_valid(), @paddocks == farm.paddocks.size, @booked.is_empty()
-  proved require counts_the_feeds(farm, @allowance)
-  claim @tightens(old self, @allowance.size)
-  claim counts_the_open_feeds(farm, @allowance) and lists_the_bookings(farm, @booked)
+fn Pasture.heed_closures(edit self, farm: Farm) {
+  proved require @is_valid(), @paddocks == farm.paddocks.size, @days() == farm.dates.size
+  claim @rules_out_just(old self, (day, at) => is_closed(farm, day, at))
+  claim identical(@booked, old @booked)
 
-  for day in 0..@days() {
-    for place in farm.closed_on(day) {
-      if farm.is_paddock(place) { @rule_out(day, place) }
+  if farm.closures.is_empty() { return }
+
+  for today in 0..@days() {
+    invariant @rules_out_just(old self, (day, at) => day < today and is_closed(farm, day, at))
+    invariant identical(@booked, old @booked)
+
+    closed = farm.closed_on(today).keys()
+    for done, place in closed {
+      invariant identical(@booked, old @booked) and @rules_out_just(old self, (day, at) => {
+        (day < today and is_closed(farm, day, at)) or (day == today and closed[..done].has(at))
+      })
+
+      if farm.is_paddock(place) { @rule_out(today, place) }
+    }
+  }
+}
+
+fn Pasture.heed_bookings(edit self, farm: Farm) {
+  proved require @is_valid(), @days() == farm.dates.size, @booked.is_empty()
+  claim @rules_out_just(old self, (day, at) => not keeps_bookings(farm, day, at))
+  claim lists_the_bookings(farm, @booked)
+
+  if farm.bookings.is_empty() { return }
+
+  for today in 0..@days() {
+    invariant @rules_out_just(
+      old self,
+      (day, at) => day < today and not keeps_bookings(farm, day, at),
+    )
+    invariant every day, at in @booked { is_booked(farm, day, at) }
+    invariant every day in 0..today {
+      every at: Size {
+        if is_booked(farm, day, at) { @booked.has(Size(day)) }
+      }
     }
 
-    for at in farm.booked_on(day) {
-      @rule_out_all_but(day, [at])
-      @booked[day] = at
+    booked = farm.booked_on(today).keys()
+    for done, paddock in booked {
+      invariant @rules_out_just(old self, (day, at) => {
+        (day < today and not keeps_bookings(farm, day, at))
+          or (day == today and any other in booked[..done] { other != at })
+      })
+
+      @rule_out_all_but(today, [paddock])
+      @booked[today] = paddock
     }
   }
 }
@@ -290,14 +347,8 @@ fn Pasture.heed_closures_and_bookings(edit self, farm: Farm) {
 // Rules out the routes that graze this paddock on this day.
 pub fn Pasture.rule_out(edit self, day: Size, at: Size) {
   proved require @is_valid()
-  claim @tightens(old self, day + 1) and @booked == old @booked
-  claim every each_day: Int {
-    every each: Int {
-      @allowed(each_day, each)
-        == if each_day == day and each == at { 0 } else { (old self).allowed(each_day, each) }
-    }
-  }
-
+  claim @rules_out_just(old self, (each_day, each) => each_day == day and each == at)
+  claim identical(@booked, old @booked)
   claim every route: List<Size> {
     @allows(route) == ((old self).allows(route) and not grazes(route, day, at))
   }
@@ -308,18 +359,8 @@ pub fn Pasture.rule_out(edit self, day: Size, at: Size) {
 // Rules out the routes that graze any paddock but these on this day.
 pub fn Pasture.rule_out_all_but(edit self, day: Size, kept: [Size]) {
   proved require @is_valid()
-  claim @tightens(old self, day + 1) and @booked == old @booked
-  claim every each_day: Int {
-    every each: Size {
-      @allowed(each_day, each)
-        == if each_day == day and not kept.has(each) {
-          0
-        } else {
-          (old self).allowed(each_day, each)
-        }
-    }
-  }
-
+  claim @rules_out_just(old self, (each_day, each) => each_day == day and not kept.has(each))
+  claim @tightens(old self, day + 1) and identical(@booked, old @booked)
   claim every route: List<Size> {
     if day < route.size {
       @allows(route) == ((old self).allows(route) and kept.has(route[day]))
@@ -327,6 +368,10 @@ pub fn Pasture.rule_out_all_but(edit self, day: Size, kept: [Size]) {
   }
 
   for at in 0..@paddocks {
+    invariant identical(@booked, old @booked) and @rules_out_just(old self, (each_day, each) => {
+      each_day == day and each < at and not kept.has(each)
+    })
+
     if not kept.has(at) { @rule_out(day, at) }
   }
 }

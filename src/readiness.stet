@@ -118,15 +118,16 @@ fn try_each_aim(take plan: Plan, pasture: Pasture, max_work: Int) -> Plan {
       }
     }
 
+    now = plan.prospect(booked)
     proof offers_what_its_route_leaves(plan, booked)
     proof would_keep_the_booking(aim, booked, plan, pasture)
-    work = aim.work_worth(plan.prospect(booked), max_work) else continue
+    work = aim.work_worth(now, max_work) else continue
     route = route_for(aim, booked, plan, pasture, work) else continue
     rival = follow(plan.farm, route)
     if route.size > day { return rival }
 
     proof offers_what_its_route_leaves(rival, booked)
-    if Drawbacks(rival, booked) < Drawbacks(plan, booked) { plan = rival }
+    if Drawbacks(rival, rival.prospect(booked)) < Drawbacks(plan, now) { plan = rival }
   }
 
   plan
@@ -137,7 +138,9 @@ data Drawbacks { lacks: Int, moves: Int, gates: Int }
 
 Drawbacks is Ordered
 
-fn Drawbacks.new(plan: Plan, booked: Size) -> Drawbacks {
+fn Drawbacks.new(plan: Plan, booked: Prospect) -> Drawbacks {
+  claim result.lacks == booked.lacks()
+
   var moves = 0, gates = 0, herd = plan.farm.start
   for stay in plan.stays {
     if stay.paddock == herd { continue }
@@ -147,7 +150,7 @@ fn Drawbacks.new(plan: Plan, booked: Size) -> Drawbacks {
     herd = stay.paddock
   }
 
-  Drawbacks { lacks: plan.prospect(booked).lacks(), moves, gates }
+  Drawbacks { lacks: booked.lacks(), moves, gates }
 }
 
 // Looks for a route that's at least as long as the plan, and meets the aim for this paddock.

@@ -61,6 +61,12 @@ pub fn find_plan(farm: Farm, max_work: Int) -> Outcome {
   plan = get_ready(follow(farm, finding.route), pasture, max_work)
   if plan.is_complete() { return Outcome { plan, ending: :complete } }
 
+  prove every at: Size {
+    if is_booked(farm, plan.stays.size, at) and keeps_bookings(farm, plan.stays.size, at) {
+      pasture.booked.get(plan.stays.size) == at
+    }
+  }
+
   // Getting ready may have led on to a day that plainly can't be filled.
   is_longest = not finding.gave_up or not lookahead.aim_for(edit pasture, plan.stays.size + 1)
   prove every other: Plan {
