@@ -2,16 +2,34 @@
 import server/scenarios { CommandResult, run_command, start_command }
 import ./model { Kind, draw_farm }
 
-const sample = """
-  period 2027-03-01 to 2027-03-03
-  appetite 100
-  start Home
+// Returns the first eight lines of a farm, which end under "every paddock". Unless other facts are
+// given, a cover of 1600 holds one feed, and each 100 more holds another.
+fn opening(
+  days: Int,
+  start: Str = "Home",
+  appetite: Int = 100,
+  area: Int = 1,
+  residual: Int = 1500,
+  growth: Int = 0,
+  water: Str = "yes",
+) -> Text {
+  """
+    period 2027-03-01 to 2027-03-{days.zero_pad(2)}
+    appetite {appetite}
+    start {start}
+    every paddock
+      area {area}
+      residual {residual}
+      growth {growth}
+      water {water}
+
+    """
+}
+
+// Home holds one feed. River Flat holds one too, and grows another by the third day.
+const sample = opening(days: 3, residual: 1000) + """
   gate Home, River Flat
-  every paddock
-    residual 1000
-    water yes
   paddock Home
-    area 1
     cover 1100
     growth 5
   paddock River Flat
@@ -134,7 +152,7 @@ test "bad input is refused, with no plan" with scenarios {
     expect run_command("x") == refusal("\"x\": no such file or folder")
     expect run_command("empty") == refusal("the file has no period line")
     expect run_command("-", input: sample.replace("area 3", "area 0"))
-      == refusal("line 13: area has to be more than 0")
+      == refusal("line 14: area has to be more than 0")
     expect run_command("-", input: [0xff]) == refusal("the file isn't UTF-8 text")
     expect run_command("farm --effort 0").exit_code == 2
     expect run_command("farm --effort 1001").exit_code == 2
@@ -162,16 +180,6 @@ test "README.md shows what the example prints" with scenarios {
   })
 }
 
-const four_days = """
-  period 2027-03-01 to 2027-03-04
-  appetite 100
-  start Ridge
-  every paddock
-    area 1
-    residual 1500
-    growth 0
-  """
-
 fn unsettled(line: Int, name: Str, date: Str) -> CommandResult {
   refusal(
     "line {line}: the farm's water is shut off from {date}, but paddock \"{name}\" may have a "
@@ -181,18 +189,14 @@ fn unsettled(line: Int, name: Str, date: Str) -> CommandResult {
 }
 
 test "a paddock's older water line can't override a farm-wide shut-off" with scenarios {
-  trough_repair = """
-    {four_days}
-      water yes
+  trough_repair = opening(days: 4, start: "Ridge") + """
       water no from 2027-03-03
     paddock Ridge
       cover 2000
       water yes
       water no from 2027-03-10
     """
-  before_the_period = """
-    {four_days}
-      water yes
+  before_the_period = opening(days: 4, start: "Ridge") + """
       water no from 2027-02-20
     paddock Ridge
       cover 2000
@@ -205,9 +209,7 @@ test "a paddock's older water line can't override a farm-wide shut-off" with sce
 }
 
 test "the first unsettled paddock is named, with its own earliest shut-off" with scenarios {
-  farm = """
-    {four_days}
-      water no from 2027-03-04
+  farm = opening(days: 4, start: "Ridge", water: "no from 2027-03-04") + """
       water no from 2027-02-20
       water yes from 2027-03-02
     paddock Ridge
@@ -223,9 +225,7 @@ test "the first unsettled paddock is named, with its own earliest shut-off" with
 }
 
 test "a paddock's own line for the day of a shut-off settles it" with scenarios {
-  farm = """
-    {four_days}
-      water yes
+  farm = opening(days: 4, start: "Ridge") + """
       water no from 2027-03-03
     gate Ridge, Bore
     paddock Ridge
@@ -254,20 +254,12 @@ test "a paddock's own line for the day of a shut-off settles it" with scenarios 
 }
 
 test "a paddock's own lines replace growth, and shut-offs outside the period" with scenarios {
-  farm = """
-    period 2027-03-01 to 2027-03-03
-    appetite 100
-    start Ridge
-    gate Ridge, Hay
-    every paddock
-      area 1
-      residual 1500
-      growth 50
+  farm = opening(days: 3, start: "Ridge", growth: 50, water: "no") + """
       growth 0 from 2027-03-02
-      water no
       water no from 2027-02-10
       water yes from 2027-03-01
       water no from 2027-03-04
+    gate Ridge, Hay
     paddock Ridge
       cover 1770
       growth 10
@@ -294,24 +286,16 @@ test "a paddock's own lines replace growth, and shut-offs outside the period" wi
 const cut_name = "a name can't hold \"#\". For a comment, put a space before and after the \"#\""
 
 test "a # can't cut a name short" with scenarios {
-  two_lots = """
-    period 2027-03-01 to 2027-03-04
-    appetite 100
-    start Home
+  two_lots = opening(days: 4) + """
     gate Home, Lot #2
-    every paddock
-      area 1
-      residual 1500
-      growth 0
-      water yes
     paddock Home
       cover 1700
     paddock Lot #1
       cover 2000
     """
-  one_lot = "{four_days.replace("Ridge", "Lot# 2")}\n  water yes\npaddock Lot\n  cover 2000\n"
+  one_lot = opening(days: 4, start: "Lot# 2") + "paddock Lot\n  cover 2000\n"
   with_tool(() => {
-    expect run_command("-", input: two_lots) == refusal("line 4: {cut_name}")
+    expect run_command("-", input: two_lots) == refusal("line 9: {cut_name}")
     expect run_command("-", input: two_lots.replace(" #2", "")) == refusal("line 12: {cut_name}")
     expect run_command("-", input: one_lot) == refusal("line 3: {cut_name}")
   })
@@ -351,30 +335,15 @@ test "a comment needs space around its # only after a name" with scenarios {
   })
 }
 
-// The ticket's farms all share these facts, so a cover of 1600 holds one feed.
-fn farm_until(last_day: Int, lines: Str) -> Text {
-  """
-    period 2027-03-01 to 2027-03-0{last_day}
-    appetite 100
-    start Home
-    every paddock
-      area 1
-      residual 1500
-      growth 0
-      water yes
-    {lines}
-    """
-}
-
 test "the herd leaves a closed starting paddock, and can't come back" with scenarios {
-  farm = farm_until(3, """
+  farm = opening(days: 3) + """
     gate Home, Ridge
     paddock Home
       cover 2000
       closed 2027-03-01 to 2027-03-03
     paddock Ridge
       cover 1600
-    """)
+    """
   with_tool(() => {
     expect run_command("-", input: farm) == CommandResult {
       exit_code: 1,
@@ -392,14 +361,14 @@ test "the herd leaves a closed starting paddock, and can't come back" with scena
 }
 
 test "a closed paddock counts when water runs out, and isn't marked there" with scenarios {
-  farm = farm_until(1, "paddock Home\ncover 1500\npaddock Hay\ncover 4000\nwater no\nclosed")
+  farm = opening(days: 1) + "paddock Home\ncover 1500\npaddock Hay\ncover 4000\nwater no\nclosed"
   with_tool(() => {
     expect run_command("-", input: farm).stdout.contains("are dry that day: Hay.\n")
   })
 }
 
 test "the way is printed, and the limit is given when access runs out" with scenarios {
-  farm = farm_until(2, """
+  farm = opening(days: 2) + """
     walk 3
     gate Home, Bare
     gate Bare, Dry
@@ -415,7 +384,7 @@ test "the way is printed, and the limit is given when access runs out" with scen
       cover 1600
     paddock Island
       cover 2000
-    """)
+    """
   with_tool(() => {
     expect run_command("-", input: farm).stdout.contains("Top      from Home via Bare, Dry  ")
     for (walk, limit) in [(1, "1 gate"), (2, "2 gates"), (1000, "1000 gates")] {
@@ -426,7 +395,7 @@ test "the way is printed, and the limit is given when access runs out" with scen
 }
 
 test "the herd walks along lanes to paddocks that no gate joins" with scenarios {
-  farm = farm_until(4, """
+  farm = opening(days: 4) + """
     walk 3
     gate Home, Main Race
     gate Ridge, main race
@@ -444,7 +413,7 @@ test "the herd walks along lanes to paddocks that no gate joins" with scenarios 
     Lane Top Race
     paddock Top
       cover 1600
-    """)
+    """
   with_tool(() => {
     expect run_command("-", input: farm) == CommandResult {
       stdout: """
@@ -463,7 +432,7 @@ test "the herd walks along lanes to paddocks that no gate joins" with scenarios 
 
 test "the way has the fewest paddocks, then the fewest gates, then the earlier place"
     with scenarios {
-  farm = farm_until(3, """
+  farm = opening(days: 3) + """
     walk 4
     gate Home, Bare
     gate Bare, Far
@@ -493,7 +462,7 @@ test "the way has the fewest paddocks, then the fewest gates, then the earlier p
       water yes
       water no from 2027-03-02
       water yes from 2027-03-03
-    """)
+    """
   with_tool(() => {
     expect run_command("-", input: farm) == CommandResult {
       stdout: """
@@ -510,7 +479,7 @@ test "the way has the fewest paddocks, then the fewest gates, then the earlier p
 }
 
 test "the herd passes through a paddock if the lanes are beyond the limit" with scenarios {
-  farm = farm_until(2, """
+  farm = opening(days: 2) + """
     walk 2
     gate Home, Race
     gate Race, Track
@@ -526,7 +495,7 @@ test "the herd passes through a paddock if the lanes are beyond the limit" with 
       growth 60
     paddock Far
       cover 1600
-    """)
+    """
   with_tool(() => {
     expect run_command("-", input: farm) == CommandResult {
       stdout: """
@@ -542,7 +511,7 @@ test "the herd passes through a paddock if the lanes are beyond the limit" with 
 }
 
 test "the herd crosses a ford before it floods" with scenarios {
-  farm = farm_until(4, """
+  farm = opening(days: 4) + """
     walk 2
     gate Home, Ford
     gate Ford, Island
@@ -556,7 +525,7 @@ test "the herd crosses a ford before it floods" with scenarios {
       cover 1500
       growth 100
       closed 2027-02-25 to 2027-03-01
-    """)
+    """
   with_tool(() => {
     expect run_command("-", input: farm) == CommandResult {
       stdout: """
@@ -574,7 +543,7 @@ test "the herd crosses a ford before it floods" with scenarios {
 }
 
 test "closed paddocks are marked among those that the herd can't reach" with scenarios {
-  farm = farm_until(3, """
+  farm = opening(days: 3) + """
     walk 2
     gate Home, Race
     gate Race, Hay
@@ -600,7 +569,7 @@ test "closed paddocks are marked among those that the herd can't reach" with sce
       closed
     paddock Corner
       cover 2000
-    """)
+    """
   with_tool(() => {
     expect run_command("-", input: farm) == CommandResult {
       exit_code: 1,
@@ -618,7 +587,7 @@ test "closed paddocks are marked among those that the herd can't reach" with sce
 }
 
 test "a lane is refused without a walk line, or with a paddock's facts" with scenarios {
-  farm = farm_until(2, """
+  farm = opening(days: 2) + """
     gate Home, Race
     gate Race, Ridge
     paddock Home
@@ -626,7 +595,7 @@ test "a lane is refused without a walk line, or with a paddock's facts" with sce
     paddock Ridge
       cover 2000
     lane Race
-    """)
+    """
   with_tool(() => {
     expect run_command("-", input: farm)
       == refusal("the file has no walk line, which it needs if it has a lane")
@@ -654,7 +623,7 @@ test "a booking that can't be kept ends the plan, though there's grass elsewhere
       "{no_feed}, and it's dry, and it's closed, and no open way of at most 1 gate leads there from Home",
     ),
   )
-  farm = farm_until(3, "paddock Home\ncover 2000\npaddock Yard\nbooked 2027-03-02\n{yard}")
+  farm = opening(days: 3) + "paddock Home\ncover 2000\npaddock Yard\nbooked 2027-03-02\n{yard}"
   with_tool(() => {
     expect run_command("-", input: farm) == CommandResult {
       exit_code: 1,
@@ -672,16 +641,8 @@ test "a booking that can't be kept ends the plan, though there's grass elsewhere
 }
 
 test "a booked paddock's grass is saved for its days" with scenarios {
-  farm = """
-    period 2027-03-01 to 2027-03-04
-    appetite 600
-    start Yard
+  farm = opening(days: 4, start: "Yard", appetite: 600, area: 2) + """
     gate Yard, Ridge
-    every paddock
-      area 2
-      residual 1500
-      growth 0
-      water yes
     paddock Yard
       cover 2100
       booked 2027-03-03 to 2027-03-04
@@ -705,19 +666,11 @@ test "a booked paddock's grass is saved for its days" with scenarios {
 }
 
 test "the herd is brought near a booked paddock in time" with scenarios {
-  farm = """
-    period 2027-03-01 to 2027-03-05
-    appetite 600
-    start Home
+  farm = opening(days: 5, appetite: 600, area: 2, growth: 10) + """
     walk 2
     gate Home, Mid
     gate Mid, Race
     gate Race, Yard
-    every paddock
-      area 2
-      residual 1500
-      growth 10
-      water yes
     paddock Home
       cover 2100
     paddock Mid
@@ -745,16 +698,8 @@ test "the herd is brought near a booked paddock in time" with scenarios {
 }
 
 test "bookings may overlap, and count only within the period" with scenarios {
-  farm = """
-    period 2027-03-01 to 2027-03-04
-    appetite 600
-    start Home
+  farm = opening(days: 4, appetite: 600, area: 2) + """
     gate Home, Yard
-    every paddock
-      area 2
-      residual 1500
-      growth 0
-      water yes
     paddock Home
       cover 1800
       booked 2027-02-27
@@ -782,18 +727,10 @@ test "bookings may overlap, and count only within the period" with scenarios {
 }
 
 test "the herd walks through a paddock from one booking to the next" with scenarios {
-  farm = """
-    period 2027-03-01 to 2027-03-03
-    appetite 600
-    start Home
+  farm = opening(days: 3, appetite: 600, area: 2) + """
     walk 2
     gate Home, Flat
     gate Flat, Yard
-    every paddock
-      area 2
-      residual 1500
-      growth 0
-      water yes
     paddock Home
       cover 1800
       booked 2027-03-02
@@ -820,16 +757,8 @@ test "the herd walks through a paddock from one booking to the next" with scenar
 
 test "a booking that clashes, is misplaced, runs backward or is misspelled is refused"
     with scenarios {
-  farm = """
-    period 2027-03-01 to 2027-03-04
-    appetite 600
-    start Yard
+  farm = opening(days: 4, start: "Yard", appetite: 600, area: 2) + """
     gate Yard, Ridge
-    every paddock
-      area 2
-      residual 1500
-      growth 0
-      water yes
     paddock Yard
       cover 2100
     paddock Ridge
@@ -860,16 +789,8 @@ const not_for_gates = "a gate can't be closed or booked. To shut one way, make i
   + "that. If this line is for a paddock or lane, move it above the gate"
 
 test "a gate can't be closed or booked" with scenarios {
-  closed = """
-    period 2027-03-01 to 2027-03-03
-    appetite 100
-    start Home
-    every paddock
-      area 1
+  closed = opening(days: 3) + """
       cover 1600
-      residual 1500
-      growth 0
-      water yes
     paddock Home
     paddock Ridge
     paddock Top
@@ -878,16 +799,8 @@ test "a gate can't be closed or booked" with scenarios {
       closed 2027-03-02 to 2027-03-02
     gate Ridge, Top
     """
-  booked = """
-    period 2027-03-01 to 2027-03-03
-    appetite 100
-    start Home
-    every paddock
-      area 1
+  booked = opening(days: 3) + """
       cover 1800
-      residual 1500
-      growth 0
-      water yes
     paddock Yard
     paddock Home
     gate Home, Yard
@@ -902,7 +815,7 @@ test "a gate can't be closed or booked" with scenarios {
 }
 
 test "gates may stand among a paddock's other lines" with scenarios {
-  farm = farm_until(3, """
+  farm = opening(days: 3) + """
       cover 1600
     paddock Home
       gate Home, Ridge
@@ -912,7 +825,7 @@ test "gates may stand among a paddock's other lines" with scenarios {
       booked 2027-03-02
       gate Ridge, Home
       cover 1600
-    """)
+    """
   with_tool(() => {
     expect run_command("-", input: farm) == CommandResult {
       stdout: """
@@ -937,7 +850,7 @@ test "one way is shut by closing a lane, as README.md shows" with scenarios {
       closed 2027-03-02 to 2027-03-02
     """
   expect readme.contains(crossing.replace("\n", "\n    "))
-  farm = farm_until(2, "cover 1600\npaddock Home\npaddock Ridge\n{crossing}")
+  farm = opening(days: 2) + "cover 1600\npaddock Home\npaddock Ridge\n{crossing}"
   with_tool(() => {
     expect run_command("-", input: farm).stdout.contains("Access ran out on 2027-03-02.")
     expect run_command("-", input: farm.replace("closed", "#")).exit_code == 0
@@ -945,7 +858,7 @@ test "one way is shut by closing a lane, as README.md shows" with scenarios {
 }
 
 test "a closed paddock doesn't hide that no way leads to its booking" with scenarios {
-  farm = farm_until(4, """
+  farm = opening(days: 4) + """
       cover 3000
     walk 2
     gate Home, Race
@@ -956,7 +869,7 @@ test "a closed paddock doesn't hide that no way leads to its booking" with scena
     paddock Yard
       closed 2027-03-03 to 2027-03-03
       booked 2027-03-03
-    """)
+    """
   with_tool(() => {
     expect run_command("-", input: farm) == CommandResult {
       exit_code: 1,
@@ -975,17 +888,9 @@ test "a closed paddock doesn't hide that no way leads to its booking" with scena
 }
 
 test "a feed is saved for a booking that's dry, and only the water is blamed" with scenarios {
-  farm = """
-    period 2027-03-01 to 2027-03-05
-    appetite 100
-    start Yard
-    gate Yard, Ridge
-    every paddock
-      area 1
+  farm = opening(days: 5, start: "Yard") + """
       cover 1800
-      residual 1500
-      growth 0
-      water yes
+    gate Yard, Ridge
     paddock Ridge
       water no
       water yes from 2027-03-03
@@ -1013,19 +918,11 @@ test "a feed is saved for a booking that's dry, and only the water is blamed" wi
 }
 
 test "the herd is brought near a booking that's dry" with scenarios {
-  farm = """
-    period 2027-03-01 to 2027-03-04
-    appetite 100
-    start Far
+  farm = opening(days: 4, start: "Far") + """
+      cover 1900
     gate Far, Ridge
     gate Ridge, Home
     gate Home, Yard
-    every paddock
-      area 1
-      cover 1900
-      residual 1500
-      growth 0
-      water yes
     paddock Far
     paddock Ridge
     paddock Home
@@ -1052,20 +949,12 @@ test "the herd is brought near a booking that's dry" with scenarios {
 }
 
 test "the herd is brought near a booking that's bare" with scenarios {
-  farm = """
-    period 2027-03-01 to 2027-03-03
-    appetite 100
-    start Far
+  farm = opening(days: 3, start: "Far") + """
+      cover 1900
     walk 2
     gate Far, Race
     gate Race, Home
     gate Home, Yard
-    every paddock
-      area 1
-      cover 1900
-      residual 1500
-      growth 0
-      water yes
     paddock Far
     lane Race
     paddock Home
@@ -1090,17 +979,9 @@ test "the herd is brought near a booking that's bare" with scenarios {
 }
 
 test "a feed isn't saved for a failing booking at the cost of a day" with scenarios {
-  farm = """
-    period 2027-03-01 to 2027-03-04
-    appetite 100
-    start Yard
-    gate Yard, Ridge
-    every paddock
-      area 1
+  farm = opening(days: 4, start: "Yard") + """
       cover 1700
-      residual 1500
-      growth 0
-      water yes
+    gate Yard, Ridge
     paddock Ridge
       water no
     paddock Yard
