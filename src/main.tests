@@ -1,121 +1,7 @@
-// These tests run the real main on a simulated machine.
+// These tests run the real main on a simulated machine. Those of one rule are in src/command/.
 import server/scenarios { CommandResult, run_command, start_command }
+import ./command/helpers { opening, refusal, sample, with_tool }
 import ./model { Kind, draw_farm }
-
-// Returns the first eight lines of a farm, which end under "every paddock". Unless other facts are
-// given, a cover of 1600 holds one feed, and each 100 more holds another.
-fn opening(
-  days: Int,
-  start: Str = "Home",
-  appetite: Int = 100,
-  area: Int = 1,
-  residual: Int = 1500,
-  growth: Int = 0,
-  water: Str = "yes",
-) -> Text {
-  """
-    period 2027-03-01 to 2027-03-{days.zero_pad(2)}
-    appetite {appetite}
-    start {start}
-    every paddock
-      area {area}
-      residual {residual}
-      growth {growth}
-      water {water}
-
-    """
-}
-
-// Home holds one feed. River Flat holds one too, and grows another by the third day.
-const sample = opening(days: 3, residual: 1000) + """
-  gate Home, River Flat
-  paddock Home
-    cover 1100
-    growth 5
-  paddock River Flat
-    area 3
-    cover 1050
-    growth 0
-    growth 20 from 2027-03-03
-  """
-
-fn with_tool(scene: fn()) {
-  scenarios.run(main, autostart: false, files: [("farm", sample), ("empty", "")], scene)
-}
-
-test "a whole plan is printed day by day" with scenarios {
-  with_tool(() => {
-    expect run_command("farm") == CommandResult {
-      stdout: """
-        Date        Paddock     Move       Cover before  Cover after  Residual
-        2027-03-01  Home        stay               1105         1005      1000
-        2027-03-02  River Flat  from Home          1050         1016      1000
-        2027-03-03  River Flat  stay               1036         1003      1000
-
-        Planned the whole period of 3 days.
-
-        """,
-    }
-  })
-}
-
-test "a short plan is printed with what ran out" with scenarios {
-  one_day = """
-    Date        Paddock  Move  Cover before  Cover after  Residual
-    2027-03-01  Home     stay          1105         1005      1000
-
-    Planned only 1 of 3 days.
-    """
-  (farm, reason) = each(
-    (
-      sample.replace("1050", "900"),
-      "Grass ran out on 2027-03-02.\nNo paddock can feed the herd that day and keep its residual.",
-    ),
-    (
-      "{sample}\nwater no",
-      "Water ran out on 2027-03-02.\nThe only paddocks with enough grass are dry that day: River Flat.",
-    ),
-    (
-      sample.replace("gate", "#"),
-      "Access ran out on 2027-03-02.\n"
-        + "No gate leads from Home to a paddock that has both grass and water that day: River Flat.",
-    ),
-  )
-  with_tool(() => {
-    expect run_command("-", input: farm)
-      == CommandResult { exit_code: 1, stdout: "{one_day} {reason}\nNo safe plan is longer.\n" }
-  })
-}
-
-test "when access runs out, only the paddocks with both grass and water are named" with scenarios {
-  others = [
-    "paddock Dry\narea 1\ncover 2000\ngrowth 0\nwater no",
-    "paddock Bare\narea 1\ncover 1000\ngrowth 0",
-    "paddock Hill\narea 1\ncover 2000\ngrowth 0",
-  ].join("\n")
-  with_tool(() => {
-    printed = run_command("-", input: "{sample.replace("gate", "#")}\n{others}").stdout
-    expect printed.contains("both grass and water that day: River Flat, Hill.\n")
-  })
-}
-
-test "covers are shown as finely as they were given, and rounded down" with scenarios {
-  with_tool(() => {
-    printed = run_command("-", input: sample.replace("residual 1000", "residual 999.95")).stdout
-    expect printed.lines()[2].ends_with("1050.00      1016.66    999.95")
-  })
-}
-
-test "the finest cover, residual or growth sets the decimal places" with scenarios {
-  (given, finer, shown) = each(
-    ("cover 1050", "cover 1050.5", "1105.0       1005.0    1000.0"),
-    ("growth 20", "growth 20.0001", "1105.0000    1005.0000  1000.0000"),
-    ("area 3", "area 3.25", "1105         1005      1000"),
-  )
-  with_tool(() => {
-    expect run_command("-", input: sample.replace(given, finer)).stdout.lines()[1].ends_with(shown)
-  })
-}
 
 test "what's printed agrees with the model" with scenarios {
   model = draw_farm(each(0..100), each(Kind.all))
@@ -143,10 +29,6 @@ test "what's printed agrees with the model" with scenarios {
   })
 }
 
-fn refusal(message: Str) -> CommandResult {
-  CommandResult { exit_code: 2, stderr: "graze: {message}\n" }
-}
-
 test "bad input is refused, with no plan" with scenarios {
   with_tool(() => {
     expect run_command("x") == refusal("\"x\": no such file or folder")
@@ -166,17 +48,6 @@ test "a reader that goes away ends the tool with 141" with scenarios {
     process = start_command("farm")
     process.close_output()
     expect process.wait_for_exit(1m) == 141
-  })
-}
-
-const example: [u8] = embed "../examples/spring.farm"
-const readme: [u8] = embed "../README.md"
-
-test "README.md shows what the example prints" with scenarios {
-  with_tool(() => {
-    ran = run_command("-", input: example)
-    expect ran.exit_code == 0
-    for line in ran.stdout.lines() { expect readme.contains(line) }
   })
 }
 
@@ -360,13 +231,6 @@ test "the herd leaves a closed starting paddock, and can't come back" with scena
   })
 }
 
-test "a closed paddock counts when water runs out, and isn't marked there" with scenarios {
-  farm = opening(days: 1) + "paddock Home\ncover 1500\npaddock Hay\ncover 4000\nwater no\nclosed"
-  with_tool(() => {
-    expect run_command("-", input: farm).stdout.contains("are dry that day: Hay.\n")
-  })
-}
-
 test "the way is printed, and the limit is given when access runs out" with scenarios {
   farm = opening(days: 2) + """
     walk 3
@@ -536,50 +400,6 @@ test "the herd crosses a ford before it floods" with scenarios {
         2027-03-04  Island   stay                        1700         1600      1500
 
         Planned the whole period of 4 days.
-
-        """,
-    }
-  })
-}
-
-test "closed paddocks are marked among those that the herd can't reach" with scenarios {
-  farm = opening(days: 3) + """
-    walk 2
-    gate Home, Race
-    gate Race, Hay
-    gate Hay, Back
-    gate Race, Track
-    gate Track, Far
-    gate Home, Crop
-    gate Crop, Corner
-    lane Race
-    lane Track
-    paddock Home
-      cover 1600
-    paddock Hay
-      cover 4000
-      closed 2027-03-01 to 2027-03-02
-    paddock Back
-      cover 1500
-    paddock Far
-      cover 2000
-    paddock Crop
-      cover 3000
-      water no
-      closed
-    paddock Corner
-      cover 2000
-    """
-  with_tool(() => {
-    expect run_command("-", input: farm) == CommandResult {
-      exit_code: 1,
-      stdout: """
-        Date        Paddock  Move  Cover before  Cover after  Residual
-        2027-03-01  Home     stay          1600         1500      1500
-
-        Planned only 1 of 3 days. Access ran out on 2027-03-02.
-        No open way of at most 2 gates leads from Home to a paddock that has both grass and water that day: Hay (closed), Far, Corner.
-        No safe plan is longer.
 
         """,
     }
@@ -838,22 +658,6 @@ test "gates may stand among a paddock's other lines" with scenarios {
 
         """,
     }
-  })
-}
-
-test "one way is shut by closing a lane, as README.md shows" with scenarios {
-  crossing = """
-    walk 2
-    gate Home, Crossing
-    gate Crossing, Ridge
-    lane Crossing
-      closed 2027-03-02 to 2027-03-02
-    """
-  expect readme.contains(crossing.replace("\n", "\n    "))
-  farm = opening(days: 2) + "cover 1600\npaddock Home\npaddock Ridge\n{crossing}"
-  with_tool(() => {
-    expect run_command("-", input: farm).stdout.contains("Access ran out on 2027-03-02.")
-    expect run_command("-", input: farm.replace("closed", "#")).exit_code == 0
   })
 }
 

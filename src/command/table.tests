@@ -1,0 +1,37 @@
+// The day-by-day table, and its figures.
+import server/scenarios { CommandResult, run_command }
+import ./helpers { sample, with_tool }
+
+test "a whole plan is printed day by day" with scenarios {
+  with_tool(() => {
+    expect run_command("farm") == CommandResult {
+      stdout: """
+        Date        Paddock     Move       Cover before  Cover after  Residual
+        2027-03-01  Home        stay               1105         1005      1000
+        2027-03-02  River Flat  from Home          1050         1016      1000
+        2027-03-03  River Flat  stay               1036         1003      1000
+
+        Planned the whole period of 3 days.
+
+        """,
+    }
+  })
+}
+
+test "covers are shown as finely as they were given, and rounded down" with scenarios {
+  with_tool(() => {
+    printed = run_command("-", input: sample.replace("residual 1000", "residual 999.95")).stdout
+    expect printed.lines()[2].ends_with("1050.00      1016.66    999.95")
+  })
+}
+
+test "the finest cover, residual or growth sets the decimal places" with scenarios {
+  (given, finer, shown) = each(
+    ("cover 1050", "cover 1050.5", "1105.0       1005.0    1000.0"),
+    ("growth 20", "growth 20.0001", "1105.0000    1005.0000  1000.0000"),
+    ("area 3", "area 3.25", "1105         1005      1000"),
+  )
+  with_tool(() => {
+    expect run_command("-", input: sample.replace(given, finer)).stdout.lines()[1].ends_with(shown)
+  })
+}
