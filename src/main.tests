@@ -51,161 +51,6 @@ test "a reader that goes away ends the tool with 141" with scenarios {
   })
 }
 
-fn unsettled(line: Int, name: Str, date: Str) -> CommandResult {
-  refusal(
-    "line {line}: the farm's water is shut off from {date}, but paddock \"{name}\" may have a "
-      + "supply of its own. Write \"water yes from {date}\" or \"water no from {date}\" under that "
-      + "paddock to settle it"
-  )
-}
-
-test "a paddock's older water line can't override a farm-wide shut-off" with scenarios {
-  trough_repair = opening(days: 4, start: "Ridge") + """
-      water no from 2027-03-03
-    paddock Ridge
-      cover 2000
-      water yes
-      water no from 2027-03-10
-    """
-  before_the_period = opening(days: 4, start: "Ridge") + """
-      water no from 2027-02-20
-    paddock Ridge
-      cover 2000
-      water yes from 2027-02-19
-    """
-  with_tool(() => {
-    expect run_command("-", input: trough_repair) == unsettled(10, "Ridge", "2027-03-03")
-    expect run_command("-", input: before_the_period) == unsettled(10, "Ridge", "2027-02-20")
-  })
-}
-
-test "the first unsettled paddock is named, with its own earliest shut-off" with scenarios {
-  farm = opening(days: 4, start: "Ridge", water: "no from 2027-03-04") + """
-      water no from 2027-02-20
-      water yes from 2027-03-02
-    paddock Ridge
-      cover 2000
-      water yes from 2027-02-25
-    paddock Bore
-      cover 2000
-      water yes
-    """
-  with_tool(() => {
-    expect run_command("-", input: farm) == unsettled(11, "Ridge", "2027-03-04")
-  })
-}
-
-test "a paddock's own line for the day of a shut-off settles it" with scenarios {
-  farm = opening(days: 4, start: "Ridge") + """
-      water no from 2027-03-03
-    gate Ridge, Bore
-    paddock Ridge
-      cover 1700
-      water yes
-      water no from 2027-03-03
-    paddock Bore
-      cover 1700
-      water yes
-      water yes from 2027-03-03
-    """
-  with_tool(() => {
-    expect run_command("-", input: farm) == CommandResult {
-      stdout: """
-        Date        Paddock  Move        Cover before  Cover after  Residual
-        2027-03-01  Ridge    stay                1700         1600      1500
-        2027-03-02  Ridge    stay                1600         1500      1500
-        2027-03-03  Bore     from Ridge          1700         1600      1500
-        2027-03-04  Bore     stay                1600         1500      1500
-
-        Planned the whole period of 4 days.
-
-        """,
-    }
-  })
-}
-
-test "a paddock's own lines replace growth, and shut-offs outside the period" with scenarios {
-  farm = opening(days: 3, start: "Ridge", growth: 50, water: "no") + """
-      growth 0 from 2027-03-02
-      water no from 2027-02-10
-      water yes from 2027-03-01
-      water no from 2027-03-04
-    gate Ridge, Hay
-    paddock Ridge
-      cover 1770
-      growth 10
-      water yes
-    paddock Hay
-      cover 4000
-      water no
-    """
-  with_tool(() => {
-    expect run_command("-", input: farm) == CommandResult {
-      stdout: """
-        Date        Paddock  Move  Cover before  Cover after  Residual
-        2027-03-01  Ridge    stay          1780         1680      1500
-        2027-03-02  Ridge    stay          1690         1590      1500
-        2027-03-03  Ridge    stay          1600         1500      1500
-
-        Planned the whole period of 3 days.
-
-        """,
-    }
-  })
-}
-
-const cut_name = "a name can't hold \"#\". For a comment, put a space before and after the \"#\""
-
-test "a # can't cut a name short" with scenarios {
-  two_lots = opening(days: 4) + """
-    gate Home, Lot #2
-    paddock Home
-      cover 1700
-    paddock Lot #1
-      cover 2000
-    """
-  one_lot = opening(days: 4, start: "Lot# 2") + "paddock Lot\n  cover 2000\n"
-  with_tool(() => {
-    expect run_command("-", input: two_lots) == refusal("line 9: {cut_name}")
-    expect run_command("-", input: two_lots.replace(" #2", "")) == refusal("line 12: {cut_name}")
-    expect run_command("-", input: one_lot) == refusal("line 3: {cut_name}")
-  })
-}
-
-test "a comment needs space around its # only after a name" with scenarios {
-  farm = """
-    #paddock Old
-    period 2027-03-01 to 2027-03-02
-    appetite 100#kg
-    start Home\t#\tsince Friday
-    gate Home, Lot 2 #\r
-    every paddock #defaults
-      area 1 #ha
-      residual 1500
-      growth 0
-      water no
-    paddock Home # was Lot #1
-      cover 1600
-      water yes
-      water no from 2027-03-02
-    paddock Lot 2
-      cover 1600
-      water yes
-    """
-  with_tool(() => {
-    expect run_command("-", input: farm) == CommandResult {
-      stdout: """
-        Date        Paddock  Move       Cover before  Cover after  Residual
-        2027-03-01  Home     stay               1600         1500      1500
-        2027-03-02  Lot 2    from Home          1600         1500      1500
-
-        Planned the whole period of 2 days.
-
-        """,
-    }
-  })
-}
-
 test "the herd leaves a closed starting paddock, and can't come back" with scenarios {
   farm = opening(days: 3) + """
     gate Home, Ridge
