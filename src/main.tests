@@ -1,6 +1,6 @@
 // These tests run the real main on a simulated machine. Those of one rule are in src/command/.
 import server/scenarios { run_command, start_command }
-import ./command/helpers { refusal, sample, with_tool }
+import ./command/helpers { opening, refusal, sample, with_tool }
 import ./model { Kind, draw_farm }
 
 test "what's printed agrees with the model" with scenarios {
@@ -48,5 +48,17 @@ test "a reader that goes away ends the tool with 141" with scenarios {
     process = start_command("farm")
     process.close_output()
     expect process.wait_for_exit(1m) == 141
+  })
+}
+
+test "a paddock whose own growth begins late is refused" with scenarios {
+  farm = opening(days: 3) + """
+    paddock Home
+      cover 2000
+      growth 20 from 2027-03-02
+    """
+  with_tool(() => {
+    expect run_command("-", input: farm)
+      == refusal("line 9: paddock \"Home\" has no line for growth on 2027-03-01")
   })
 }

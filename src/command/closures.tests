@@ -114,3 +114,26 @@ test "gates may stand among a paddock's other lines" with scenarios {
     }
   })
 }
+
+test "a closed line straight after start belongs to the latest heading" with scenarios {
+  farm = opening(days: 2).replace("start Home\n", "") + """
+      cover 1600
+    gate Home, Ridge
+    paddock Home
+    paddock Ridge
+    start Home
+    closed 2027-03-01 to 2027-03-01
+    """
+  with_tool(() => {
+    expect run_command("-", input: farm) == CommandResult {
+      stdout: """
+        Date        Paddock  Move       Cover before  Cover after  Residual
+        2027-03-01  Home     stay               1600         1500      1500
+        2027-03-02  Ridge    from Home          1600         1500      1500
+
+        Planned the whole period of 2 days.
+
+        """,
+    }
+  })
+}

@@ -92,3 +92,84 @@ test "closed paddocks are marked among those that the herd can't reach" with sce
     }
   })
 }
+
+test "grass runs out when a paddock stops growing" with scenarios {
+  farm = opening(days: 5) + """
+    gate Home, Ridge
+    paddock Home
+      cover 1700
+    paddock Ridge
+      cover 1450
+      growth 0 from 2027-03-04
+      growth 50 from 2027-02-01
+    """
+  with_tool(() => {
+    expect run_command("-", input: farm) == CommandResult {
+      exit_code: 1,
+      stdout: """
+        Date        Paddock  Move       Cover before  Cover after  Residual
+        2027-03-01  Home     stay               1700         1600      1500
+        2027-03-02  Home     stay               1600         1500      1500
+        2027-03-03  Ridge    from Home          1600         1500      1500
+
+        Planned only 3 of 5 days. Grass ran out on 2027-03-04.
+        No paddock can feed the herd that day and keep its residual.
+        No safe plan is longer.
+
+        """,
+    }
+  })
+}
+
+test "water can run out on the first day, and then there's no table" with scenarios {
+  farm = opening(days: 1) + """
+    gate Home, Ridge
+    paddock Home
+      cover 1599
+    paddock Ridge
+      cover 1600
+      water no
+    paddock Far Hill
+      cover 3000
+      water no
+    """
+  with_tool(() => {
+    expect run_command("-", input: farm) == CommandResult {
+      exit_code: 1,
+      stdout: """
+        Planned only 0 of 1 day. Water ran out on 2027-03-01.
+        The only paddocks with enough grass are dry that day: Ridge, Far Hill.
+        No safe plan is longer.
+
+        """,
+    }
+  })
+}
+
+test "access runs out when a dry paddock is in the way" with scenarios {
+  farm = opening(days: 3) + """
+    gate Home, Ridge
+    gate Ridge, Top
+    paddock Home
+      cover 1600
+    paddock Ridge
+      cover 2000
+      water no
+    paddock Top
+      cover 2000
+    """
+  with_tool(() => {
+    expect run_command("-", input: farm) == CommandResult {
+      exit_code: 1,
+      stdout: """
+        Date        Paddock  Move  Cover before  Cover after  Residual
+        2027-03-01  Home     stay          1600         1500      1500
+
+        Planned only 1 of 3 days. Access ran out on 2027-03-02.
+        No gate leads from Home to a paddock that has both grass and water that day: Top.
+        No safe plan is longer.
+
+        """,
+    }
+  })
+}

@@ -1,6 +1,6 @@
 // The day-by-day table, and its figures.
-import server/scenarios { CommandResult, run_command }
-import ./helpers { sample, with_tool }
+import server/scenarios { CommandResult, run_command, write_file }
+import ./helpers { opening, sample, with_tool }
 
 test "a whole plan is printed day by day" with scenarios {
   with_tool(() => {
@@ -33,5 +33,22 @@ test "the finest cover, residual or growth sets the decimal places" with scenari
   )
   with_tool(() => {
     expect run_command("-", input: sample.replace(given, finer)).stdout.lines()[1].ends_with(shown)
+  })
+}
+
+test "growth in quarters is shown to two decimal places" with scenarios {
+  farm = opening(days: 2) + "paddock Home\narea 3\ncover 1600.5\ngrowth 0.25"
+  with_tool(() => {
+    write_file("home.farm", farm)
+    expect run_command("home.farm") == CommandResult {
+      stdout: """
+        Date        Paddock  Move  Cover before  Cover after  Residual
+        2027-03-01  Home     stay       1600.75      1567.41   1500.00
+        2027-03-02  Home     stay       1567.66      1534.33   1500.00
+
+        Planned the whole period of 2 days.
+
+        """,
+    }
   })
 }

@@ -185,3 +185,63 @@ test "a feed isn't saved for a failing booking at the cost of a day" with scenar
     }
   })
 }
+
+test "a paddock with one feed keeps the first of its two bookings" with scenarios {
+  farm = opening(days: 5) + """
+    gate Home, Yard
+    paddock Home
+      cover 2000
+    paddock Yard
+      cover 1600
+      booked 2027-03-02
+      booked 2027-03-04
+    """
+  with_tool(() => {
+    expect run_command("- --effort 1000", input: farm) == CommandResult {
+      exit_code: 1,
+      stdout: """
+        Date        Paddock  Move       Cover before  Cover after  Residual
+        2027-03-01  Home     stay               2000         1900      1500
+        2027-03-02  Yard     from Home          1600         1500      1500
+        2027-03-03  Home     from Yard          1900         1800      1500
+
+        Planned only 3 of 5 days. Grass ran out on 2027-03-04.
+        Yard is booked that day, but it can't feed the herd and keep its residual.
+        No safe plan is longer.
+
+        """,
+    }
+  })
+}
+
+test "the way is blamed if the herd can't wait near a booking" with scenarios {
+  farm = opening(days: 4) + """
+    gate Home, Mid
+    gate Mid, Yard
+    paddock Home
+      cover 1800
+    paddock Mid
+      cover 1600
+      water yes
+      water no from 2027-03-02
+    paddock Yard
+      cover 1700
+      booked 2027-03-04
+    """
+  with_tool(() => {
+    expect run_command("-", input: farm) == CommandResult {
+      exit_code: 1,
+      stdout: """
+        Date        Paddock  Move  Cover before  Cover after  Residual
+        2027-03-01  Home     stay          1800         1700      1500
+        2027-03-02  Home     stay          1700         1600      1500
+        2027-03-03  Home     stay          1600         1500      1500
+
+        Planned only 3 of 4 days. Access ran out on 2027-03-04.
+        Yard is booked that day, but no gate leads there from Home.
+        No safe plan is longer.
+
+        """,
+    }
+  })
+}
