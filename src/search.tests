@@ -12,7 +12,7 @@ fn Outcome.route(self) -> List<Size> { @plan.stays.map(stay => stay.paddock) }
 fn Outcome.names(self) -> Text { @route().map(at => @plan.farm.paddocks[at].name).join("") }
 
 // A paddock's cover is the number of feeds that it holds.
-fn farm_of(days: Int, lines: [Str]) -> Farm {
+fn farm_of(days: Int, lines: [Text]) -> Farm {
   farm_file.parse("""
     period 2027-03-01 to 2027-03-{days.zero_pad(2)}
     appetite 1
@@ -24,6 +24,18 @@ fn farm_of(days: Int, lines: [Str]) -> Farm {
       water yes
     {lines.join("\n").replace(";", "\n")}
     """)
+}
+
+// A has the first facts, and the paddocks 0, 1, 2 and so on each have the second. There's a gate
+// between every two paddocks.
+fn all_joined(a: Str, others: Int, each_other: Str) -> Farm {
+  var lines: List<Text> = ["paddock A; {a}"]
+  for at in 0..others {
+    lines.push("paddock {at}; {each_other}; gate A, {at}")
+    for other in 0..at { lines.push("gate {at}, {other}") }
+  }
+
+  farm_of(30, lines)
 }
 
 test "the plan is as long as the longest that trying every route can find" {
@@ -71,25 +83,13 @@ test "a plan may have no days at all" {
 }
 
 test "a large farm that's simply eaten out is known to have no longer plan, in one sweep" {
-  var lines: List<Text> = ["paddock A; cover 2"]
-  for at in 0..12 {
-    lines.push("paddock P{at}; cover 2; gate A, P{at}")
-    for other in 0..at { lines.push("gate P{at}, P{other}") }
-  }
-
-  outcome = find_plan(farm_of(30, lines.map(line => line[..])), 0)
+  outcome = find_plan(all_joined("cover 2", others: 12, each_other: "cover 2"), 0)
   expect outcome.plan.stays.size == 26 and outcome.ending == :short(:grass, true)
 }
 
 // Eating A first saves a move, and only goes wrong 20 days later, when the rest dry up.
 fn farm_with_drought() -> Farm {
-  var lines: List<Text> = ["paddock A; cover 8"]
-  for at in 0..10 {
-    lines.push("paddock {at}; cover 3; water yes; water no from 2027-03-23; gate A, {at}")
-    for other in 0..at { lines.push("gate {at}, {other}") }
-  }
-
-  farm_of(30, lines.map(line => line[..]))
+  all_joined("cover 8", others: 10, each_other: "cover 3; water yes; water no from 2027-03-23")
 }
 
 test "grass is saved where there will be water in a drought" {
@@ -109,7 +109,7 @@ fn maze(seed: Int) -> Farm {
     if at >= 4 { lines.push("gate {at}, {at - 4}") }
   }
 
-  farm_of(31, lines.map(line => line[..]))
+  farm_of(31, lines)
 }
 
 test "more work never gives a shorter plan, though a later sweep may do worse" {
@@ -157,16 +157,9 @@ test "a farm with only gates keeps its plan, down to how ties are broken" {
   expect find_plan(farm_with_drought(), plenty).names() == "5554440006669997722211AAAAAAAA"
 }
 
-// A holds just 8 feeds, and the other paddocks hold 1 each. Every paddock has a gate to every
-// other.
+// A holds just 8 feeds, and the other paddocks hold 1 each.
 fn yard_and_others(others: Int, yard: Str) -> Farm {
-  var lines: List<Text> = ["paddock A; cover 8; {yard}"]
-  for at in 0..others {
-    lines.push("paddock P{at}; cover 1; gate A, P{at}")
-    for other in 0..at { lines.push("gate P{at}, P{other}") }
-  }
-
-  farm_of(30, lines.map(line => line[..]))
+  all_joined("cover 8; {yard}", others, each_other: "cover 1")
 }
 
 test "the first sweep already saves grass for every booking, and lets the rest be eaten" {
@@ -196,7 +189,7 @@ test "no plan is longer if a paddock has one feed for two bookings" {
     lines.push("paddock {name}; cover 15; growth 0.1; gate {name}, Race")
   }
 
-  outcome = find_plan(farm_of(31, lines.map(line => line[..])), each(0, plenty))
+  outcome = find_plan(farm_of(31, lines), each(0, plenty))
   expect outcome.plan.stays.size == 29 and outcome.ending == :short(:grass, true)
 }
 
@@ -224,7 +217,7 @@ test "one sweep is sure of any plan that stops at a booking which its paddock co
     lines.push("paddock {name}; cover 15; gate {name}, Race")
   }
 
-  outcome = find_plan(farm_of(31, lines.map(line => line[..])), 0)
+  outcome = find_plan(farm_of(31, lines), 0)
   expect outcome.plan.stays.size == first_unfed
   expect outcome.ending == if first_unfed == 31 { :complete } else { :short(:grass, true) }
 }
