@@ -21,13 +21,21 @@ const sample = """
     water no
   """
 
-// Returns the complaint about the sample, once a piece of it has been replaced.
-fn complaint(piece: Str, replacement: Str) -> Text {
-  _ = parse(sample.replace(piece, replacement)) catch e {
-    return if e.line is some(line) { "{line}: {e.message}" } else { e.message }
-  }
+type Reading = accepted(Farm) | refused(Mistake)
 
-  "accepted"
+fn reading(text: Str) -> Reading {
+  :accepted(parse(text)) catch e { :refused(e) }
+}
+
+// Returns the complaint, after its line number if it has one, or else "accepted".
+fn Reading.verdict(self) -> Text {
+  :refused(mistake) = self else return "accepted"
+  if mistake.line is some(line) { "{line}: {mistake.message}" } else { mistake.message }
+}
+
+// Returns the verdict on the sample, once a piece of it has been replaced.
+fn complaint(piece: Str, replacement: Str) -> Text {
+  reading(sample.replace(piece, replacement)).verdict()
 }
 
 test "reads every part of a farm" {
@@ -145,19 +153,19 @@ fn sample_lines() -> List<Text> {
   "{sample}\n{others}".lines().map(line => copy line.cut('#').0.trim())
 }
 
-// Returns the number of the line that's complained of, once this one has been replaced.
-fn line_refused(number: Int, replacement: Str) -> Int? {
+// Reads those lines, once the one at this index has been replaced.
+fn reading_with(index: Int, replacement: Str) -> Reading {
   var lines = sample_lines()
-  lines[number - 1] = replacement
-  _ = parse(lines.join("\n")) catch e { return e.line }
-  none
+  lines[index] = replacement
+  reading(lines.join("\n"))
 }
 
 test "no line may be given twice, except a gate, a closure or a booking" {
   for index, line in sample_lines() {
     is_harmless = line.cut(' ').0 is "" | "gate" | "closed" | "booked"
-    expect line_refused(index + 1, "{line}\n{line}")
-      == if is_harmless { none } else { some(index + 2) }
+    expect reading_with(index, "{line}\n{line}")
+      .verdict()
+      .starts_with(if is_harmless { "accepted" } else { "{index + 2}: " })
   }
 }
 
@@ -167,10 +175,10 @@ test "no word in a line is passed over" {
     // Any words may be a place's name.
     if line.cut(' ').0 is "paddock" | "lane" { continue }
 
-    expect line_refused(index + 1, line) is none
-    expect line_refused(index + 1, "{line} {extra}") == index + 1
+    expect reading_with(index, line) is :accepted(_)
+    expect reading_with(index, "{line} {extra}").verdict().starts_with("{index + 1}: ")
     for word in line.words() {
-      expect line_refused(index + 1, line.replace(word, "oops")) == index + 1
+      expect reading_with(index, line.replace(word, "oops")).verdict().starts_with("{index + 1}: ")
     }
   }
 }
@@ -194,23 +202,14 @@ test "no word of a name is taken for a comment, and other lines' comments are le
     for ending in endings {
       written = "{if is_shouted { line.upper_ascii() } else { line }}{ending}"
       word = written.words().first_where(word => word.has('#')) else continue
-      var lines = sample_lines()
-      lines[index] = written
+      with_comment = reading_with(index, written)
       if has_a_name and word != "#" {
-        expect reading(lines).starts_with("{index + 1}: a name can't hold")
+        expect with_comment.verdict().starts_with("{index + 1}: a name can't hold")
       } else {
-        with_comment = reading(lines)
-        lines[index] = written.cut('#').0
-        expect with_comment == reading(lines)
+        expect with_comment == reading_with(index, written.cut('#').0)
       }
     }
   }
-}
-
-// Returns the farm that these lines describe, or the complaint about them.
-fn reading(lines: [Text]) -> Text {
-  farm = parse(lines.join("\n")) catch e { return "{e.line else 0}: {e.message}" }
-  "{farm}"
 }
 
 test "a # that stands alone begins a comment, however the line ends" {

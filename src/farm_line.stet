@@ -53,6 +53,7 @@ pub fn Line.undated(self) -> Text {
   @words[0]
 }
 
+// This doesn't use `span`, which would complain of the other date when both are bad.
 pub fn Line.period(self) -> List<time.Date> {
   claim if succeeds { are_consecutive(result) }
 
