@@ -2,14 +2,26 @@
 import server/scenarios { run_command }
 import ./helpers { opening, with_tool }
 
-const example: [u8] = embed "../../examples/spring.farm"
+const small_farm: [u8] = embed "../../examples/small.farm"
 const readme: [u8] = embed "../../README.md"
 
-test "README.md shows what the example prints" with scenarios {
+// Whether README.md has this command in a block of code, followed by just these lines.
+fn shows(command: Str, lines: [Str]) -> Bool {
+  block = lines.map(line => if line.is_empty() { "\n" } else { "    {line}\n" }).join("")
+  readme.contains("    $ {command}\n{block}\n")
+}
+
+test "README.md shows a farm, and what the command prints for it" with scenarios {
+  farm = small_farm.utf8() else panic("the example is text")
+  expect shows("cat examples/small.farm", farm.lines())
   with_tool(() => {
-    ran = run_command("-", input: example)
-    expect ran.exit_code == 0
-    for line in ran.stdout.lines() { expect readme.contains(line) }
+    whole = run_command("-", input: farm)
+    expect whole.exit_code == 0 and shows("tmp/graze examples/small.farm", whole.stdout.lines())
+    short = run_command("-", input: farm.replace("03-05", "03-31"))
+    expect shows(
+      "sed 's/03-05/03-31/' examples/small.farm | tmp/graze - | tail -3",
+      short.stdout.lines().last_items(3),
+    )
   })
 }
 

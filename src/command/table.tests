@@ -52,3 +52,30 @@ test "growth in quarters is shown to two decimal places" with scenarios {
     }
   })
 }
+
+const spring_farm: [u8] = embed "../../examples/spring.farm"
+
+test "the larger example gets a whole plan" with scenarios {
+  with_tool(() => {
+    expect run_command("-", input: spring_farm) == CommandResult {
+      stdout: """
+        Date        Paddock     Move        Cover before  Cover after  Residual
+        2027-03-01  Home        stay                2745         2145      1500
+        2027-03-02  Home        stay                2190         1590      1500
+        2027-03-03  Ridge       from Home           2735         2335      1500
+        2027-03-04  Ridge       stay                2380         1980      1500
+        2027-03-05  Ridge       stay                2025         1625      1500
+        2027-03-06  Top         from Ridge          2550         2250      1600
+        2027-03-07  Top         stay                2275         1975      1600
+        2027-03-08  River Flat  from Top            3245         2902      1500
+        2027-03-09  River Flat  stay                2932         2589      1500
+        2027-03-10  River Flat  stay                2619         2276      1500
+        2027-03-11  River Flat  stay                2306         1963      1500
+        2027-03-12  River Flat  stay                1993         1650      1500
+
+        Planned the whole period of 12 days.
+
+        """,
+    }
+  })
+}
