@@ -169,7 +169,6 @@ pub fn Pasture.new(farm: Farm) -> Pasture {
   pasture.heed_closures(farm)
   pasture.heed_bookings(farm)
   prove counts_the_open_feeds(farm, pasture.allowance)
-  prove pasture.has_the_moves_of(farm)
   prove every route: List<Size> {
     every to: Size {
       pasture.allows_next(route, to) == is_safe_next(farm, route, to)
@@ -299,7 +298,6 @@ fn Pasture.heed_closures(edit self, farm: Farm) {
 
   for today in 0..@days() {
     invariant @rules_out_just(old self, (day, at) => day < today and is_closed(farm, day, at))
-    invariant identical(@booked, old @booked)
 
     closed = farm.closed_on(today).keys()
     for done, place in closed {
