@@ -135,6 +135,7 @@ fn Beam.arrivals(
   allowance = pasture.allowance[day][to]
   price = Price(pasture, reserves, tolls, day, to)
   var arrivals = List<Arrival>()
+  arrivals.reserve(pasture.reach[day].near[to].sum(from => @candidates[from].size))
   for index, from in pasture.reach[day].near[to] {
     gates = pasture.reach[day].gates[to][index]
     for rank, candidate in @candidates[from] {
